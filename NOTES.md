@@ -1,0 +1,20 @@
+# Notes
+
+## Open questions about the spec
+- **Is every sensible guess equally likely?** We say yes, and a guess is what's written on the
+  answer sheet. So a bank of `el | el | la` gives one blank two guesses, and not three. A student
+  who draws tiles from a hat would write `el` more often than that.
+- **Does a guesser ever leave a blank empty?** We say no, even when wrong answers cost points.
+- **Which pass marks are there to choose from?** We take whole points, or finer steps if the
+  scoring rules have them. The mark may be a score that no guess gets exactly.
+- **Can a blank have two right answers, or a sentence two right orders?** We say no. If a tutor
+  accepts others, guessing scores more than we report.
+
+## Rules that must always hold
+1. A word bank answer is never reused, unless the exercise permits it.
+2. Identical words are interchangeable: either copy is right, and swapping them isn't a new guess.
+3. Every sensible guess is counted once, and no guess that a hint rules out is counted.
+4. The chances of the scores total exactly one.
+5. Guessing reaches the suggested pass mark no more often than my limit, and no lower mark would do.
+6. If no pass mark meets my limit, I'm told so, and only then.
+7. A mistake in my quiz file is pointed out, and never turned into a wrong number.
