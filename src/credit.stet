@@ -1,0 +1,64 @@
+// Partial-credit rules, which turn a marked answer sheet into a score.
+import ./points { Points }
+
+// What a rule gives or takes. The ceiling keeps a whole quiz's score far from overflowing.
+pub type Amount = Points where 0 <= it <= 1_000_000
+
+// A marked sheet. Only a selection has `missed` answers, which are right options left unticked.
+pub data Tally { right: Size, wrong: Size, missed: Size = 0 }
+
+pub data Band { most_mistakes: Size, points: Amount }
+
+pub type Credit =
+  | per_answer(reward: Amount, penalty: Amount)
+  | by_mistakes(List<Band>)  // A sheet gets the best band that it qualifies for, or else nothing.
+
+pub fn Credit.score(self, tally: Tally) -> Points {
+  // An exercise never takes points away from the rest of the quiz.
+  claim result >= 0
+
+  match self {
+    :per_answer(reward, penalty) => max(reward * tally.right - penalty * tally.wrong, 0)
+    :by_mistakes(bands) => best_band(bands, tally.wrong + tally.missed)
+  }
+}
+
+// The score for an exercise with this many answers, if they're all right.
+pub fn Credit.full_marks(self, answers: Size) -> Points {
+  @score(Tally { right: answers, wrong: 0 })
+}
+
+pub proof fn no_sheet_beats_full_marks(credit: Credit, tally: Tally, answers: Size) {
+  require tally.right <= answers
+  claim credit.score(tally) <= credit.full_marks(answers)
+}
+
+fn best_band(bands: [Band], mistakes: Int) -> Points {
+  claim result >= 0
+  claim every band in bands {
+    if mistakes <= band.most_mistakes { band.points <= result }
+  }
+
+  claim result == 0
+    or any band in bands { mistakes <= band.most_mistakes and band.points == result }
+
+  var best: Points = 0
+  for band in bands {
+    if mistakes <= band.most_mistakes and band.points > best { best = band.points }
+  }
+
+  best
+}
+
+// The largest step that goes evenly into one point and into every score that these rules can give.
+pub fn common_step(rules: [Credit]) -> Points {
+  var hundredths = 100
+  for rule in rules {
+    match rule {
+      :per_answer(reward, penalty) => hundredths = hundredths.gcd(reward.units).gcd(penalty.units)
+      :by_mistakes(bands) => for band in bands { hundredths = hundredths.gcd(band.points.units) }
+    }
+  }
+
+  Points.units(hundredths)
+}
