@@ -1,0 +1,95 @@
+// Splits a quiz file into `key: value` lines, and those into a section for each exercise.
+import unicode
+
+// What's wrong with the quiz file, in words for the tutor.
+pub data Mistake { line: Int?, message: Text }
+
+Mistake is Shown {
+  fn text(self) -> Text {
+    if @line is some(number) { "line {number}: {@message}" } else { @message }
+  }
+}
+
+// A line that starts with a dash is a blank, and has the key "-".
+pub data Line { number: Int, key: Text, value: Text }
+
+pub table Kind | heading: Str {
+  matching     | "matching"
+  word_bank    | "word bank"
+}
+
+pub data Section { kind: Kind, heading: Line, lines: List<Line> }
+
+// `settings` are the lines above the first exercise.
+pub data Outline { settings: List<Line>, sections: List<Section> }
+
+pub fn read(text: Str) -> Outline {
+  var outline = Outline { settings: [], sections: [] }
+  for index, written in text.trim_prefix("\u{feff}").lines() {
+    // Words that look the same have to compare equal, however their accents and spaces were typed.
+    tidy = unicode.nfc(unicode.words(written).join(" "))
+    if tidy.is_empty() or tidy.starts_with("#") { continue }
+    line = read_line(index + 1, tidy)
+    if Kind.all.first_where(kind => kind.heading == line.key) is some(kind) {
+      outline.sections.push(Section { kind, heading: line, lines: [] })
+    } else if outline.sections.is_empty() {
+      outline.settings.push(line)
+    } else {
+      outline.sections[outline.sections.size - 1].lines.push(line)
+    }
+  }
+
+  outline
+}
+
+fn read_line(number: Int, text: Str) -> Line {
+  (key, rest) = if text.starts_with("-") {
+    ("-"[..], text.strip_prefix("-"))
+  } else {
+    text.cut(':')
+  }
+
+  value = rest
+    else fail Mistake { line: number, message: "expected `name: value` or `- prompt = answer`" }
+  line = Line { number, key: key.trim(), value: value.trim() }
+  if line.value.is_empty() { fail line.mistake("there's nothing after `{text}`") }
+  line
+}
+
+pub fn Line.mistake(self, message: Str) -> Mistake { Mistake { line: @number, message } }
+
+// The items of a value such as `el gato | la gata`.
+pub fn Line.items(self) -> List<Text> {
+  items: List<Text> = @value.split('|').map(item => copy item.trim())
+  if items.any(item => item.is_empty()) { fail @mistake("there's a `|` with no word beside it") }
+  items
+}
+
+// Finds a setting that may be given once.
+pub fn setting(lines: [Line], key: Str) -> Line? {
+  found = lines.filter(line => line.key == key)
+  if found.get(1) is some(again) {
+    fail again.mistake("`{key}` was already given, on line {found[0].number}")
+  }
+
+  found.first()
+}
+
+// Refuses any other key, since a misspelled one would change the results if it were skipped. In
+// `known`, a last word in capitals stands for any text, as in "group NAME".
+pub fn check_keys(lines: [Line], known: [Str]) {
+  for line in lines {
+    if not known.any(pattern => key_matches(line.key, pattern)) {
+      listed = known.map(pattern => "`{pattern}`").join(", ")
+      fail line.mistake("`{line.key}` isn't known here. Start an exercise, or use one of {listed}")
+    }
+  }
+}
+
+fn key_matches(key: Str, pattern: Str) -> Bool {
+  if pattern.cut_last(' ') is (start, some(last)) and last == last.upper_ascii() {
+    return key.starts_with("{start} ")
+  }
+
+  key == pattern
+}
