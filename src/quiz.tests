@@ -1,0 +1,72 @@
+import ./points { show }
+
+// For a quiz of one exercise, each score and how many guesses get it. A semicolon ends a line.
+fn scores(text: Str) -> Text {
+  quiz = read(text.replace(";", "\n"))
+  rows = quiz.exercises[0].scores().ways.entry_list().sorted_by(entry => entry.key)
+  rows.map(row => "{show(row.key)}:{row.value}").join(" ")
+}
+
+fn mistake(text: Str) -> Text {
+  _ = read(text.replace(";", "\n")) catch e { return "{e}" }
+  "no mistake"
+}
+
+test "the quiz's own settings" {
+  quiz = read("title: Unit 3\nlimit: 1 in 50\nmatching: A\n- dog = perro")
+  expect quiz.title == "Unit 3"
+  expect quiz.limit.chance.exact() == "1/50"
+  expect mistake("") == "the quiz has no exercises"
+  expect mistake("limit: 5; matching: A; - a = b").starts_with("line 1: the limit must be")
+  expect mistake("matchng: A; - a = b").starts_with("line 1: `matchng` isn't known here")
+  expect read([0xf1]) fails Mistake { line: none, .. }
+}
+
+test "a word is reused only if the exercise permits it" {
+  pair = "word bank: A; - 1 = el; - 2 = la"
+  expect scores(pair) == "0:1 2:1"
+  expect scores("{pair}; reuse: no") == "0:1 2:1"
+  expect scores("{pair}; reuse: yes") == "0:1 1:2 2:1"
+  expect mistake("{pair}; - 3 = el; words: el | la")
+    == "line 4: `el` is used up. Add a copy to `words`, or write `reuse: yes`"
+  expect scores("{pair}; - 3 = el; words: el | la; reuse: yes") == "0:1 1:3 2:3 3:1"
+}
+
+test "identical words are interchangeable" {
+  expect scores("matching: A; - 1 = el; - 2 = el") == "2:1"
+  expect scores("matching: A; - 1 = el; - 2 = la; - 3 = el") == "1:2 3:1"
+  expect scores("matching: A; - 1 = el; words: el | la | el") == "0:1 1:1"
+  expect scores("matching: A; - 1 = el; words: el | la | el; reuse: yes") == "0:1 1:1"
+  expect scores("matching: A; - 1 = sí; - 2 = si\u{301}") == "2:1"
+  expect scores("matching: A; - 1 = Sie; - 2 = sie") == "0:1 2:1"
+}
+
+test "hints shrink the choices, and every hint on a blank applies" {
+  bank = "word bank: A; words: rojo | roja | rojos | rojas | azul; - La casa es ___ = roja"
+  groups = "group feminine: roja | rojas | azul; group plural: rojos | rojas"
+  expect scores(bank) == "0:4 1:1"
+  expect scores("{bank}; not: rojo | rojos") == "0:2 1:1"
+  expect scores("{bank}; only: feminine; {groups}") == "0:2 1:1"
+  expect scores("{bank}; only: feminine | rojo; {groups}") == "0:3 1:1"
+  expect scores("{bank}; only: feminine; not: plural; {groups}") == "0:1 1:1"
+}
+
+test "a hint on one blank can give away another" {
+  expect scores("matching: A; - 1 = el; not: la; - 2 = la") == "2:1"
+}
+
+test "mistakes in a bank" {
+  start = "matching: A; - 1 = el; - 2 = la"
+  expect mistake("{start}; not: la") == "line 4: this hint rules out `la`, which is a right answer"
+  expect mistake("{start}; only: el") == "line 4: this hint rules out `la`, which is a right answer"
+  expect mistake("{start}; not: le") == "line 4: `le` isn't one of this exercise's words"
+  expect mistake("{start}; words: el | lo") == "line 3: `la` isn't one of this exercise's words"
+  expect mistake("{start}; group el: la") == "line 4: `el` is already a word or a group"
+  expect mistake("{start}; reuse: ok") == "line 4: `reuse` must be `yes` or `no`"
+  expect mistake("{start}; - 3 =") == "line 4: expected `- prompt = answer`"
+  expect mistake("{start}; - 3 = el | la") == "line 4: a blank can have only one right answer"
+  expect mistake("{start}; limit: 1%").starts_with("line 4: `limit` isn't known here")
+  expect mistake("matching: A; not: el; - 1 = la")
+    == "line 2: a hint goes below the blank that it's about"
+  expect mistake("matching: A") == "line 1: this exercise has no `- prompt = answer` lines"
+}
