@@ -72,6 +72,11 @@ pub fn combine(parts: [Distribution]) -> Distribution {
   whole
 }
 
+// The chance of making one of this many guesses.
+pub fn Distribution.chance(self, guesses: Nat) -> Fraction {
+  Fraction { numerator: guesses, denominator: @total }
+}
+
 pub spec fn Distribution.ways_to_reach(self, mark: Points) -> Int {
   @ways.entry_list().sum(entry => if entry.key >= mark { entry.value.value() } else { 0 })
 }
@@ -85,7 +90,7 @@ pub fn Distribution.chance_to_reach(self, mark: Points) -> Fraction {
     if score >= mark { reaching = reaching.add(count) }
   }
 
-  Fraction { numerator: reaching, denominator: @total }
+  @chance(reaching)
 }
 
 // The average score, in points.

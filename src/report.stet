@@ -1,0 +1,103 @@
+// Puts a quiz's results into words and tables.
+import big { Nat }
+import printf
+import unicode
+import ./analysis { Analysis }
+import ./distribution { Distribution }
+import ./fraction { Fraction, nat }
+import ./limit { Limit }
+import ./points { show }
+import ./quiz { Quiz }
+
+const longest_bar = 30
+
+pub type Style = rounded | exact
+
+pub fn write(quiz: Quiz, style: Style) -> Text {
+  results = analysis.analyze(quiz.exercises, quiz.limit.chance)
+  [
+    summary(quiz, results, style),
+    score_table(results.scores, style),
+    verdict(results, quiz.limit, style),
+    ranking(quiz, results, style),
+  ].join("\n")
+}
+
+fn Style.chance(self, chance: Fraction) -> Text {
+  match self {
+    :rounded => chance.percent()
+    :exact => chance.exact()
+  }
+}
+
+fn Style.average(self, scores: Distribution) -> Text {
+  match self {
+    :rounded => scores.average().rounded()
+    :exact => scores.average().exact()
+  }
+}
+
+fn summary(quiz: Quiz, results: Analysis, style: Style) -> Text {
+  heading = if quiz.title is some(title) { "{printf.replace_control_chars(title)}\n" } else { "" }
+  heading
+    + "Sensible guesses: {results.scores.total.decimal().with_commas()}\n"
+    + "Average score by guessing: {style.average(results.scores)} of {show(results.full_marks)}\n"
+}
+
+fn score_table(scores: Distribution, style: Style) -> Text {
+  var likeliest = Nat.zero()
+  for _, ways in scores.ways {
+    if ways.compare(likeliest) > 0 { likeliest = ways }
+  }
+
+  var rows = List<List<Text>>(), reaching = Nat.zero()
+  for entry in reverse scores.ways.entry_list().sorted_by(entry => entry.key) {
+    reaching = reaching.add(entry.value)
+    var row: List<Text> = [
+      show(entry.key),
+      style.chance(scores.chance(entry.value)),
+      style.chance(scores.chance(reaching)),
+    ]
+    length = bar_length(entry.value, likeliest)
+    if length > 0 { row.push("#".repeat(length)) }
+    rows.push(row)
+  }
+
+  rows.push(["Score", "Chance", "This or more"])
+  unicode.format_table(rows.reversed(), [:right, :right, :right])
+}
+
+fn bar_length(ways: Nat, likeliest: Nat) -> Int {
+  length = ways.mul(nat(longest_bar)).to_integer().div_rounded(likeliest.to_integer(), :half_up)
+  length?.to_int() else panic("some guess is the likeliest, and no bar is longer than its")
+}
+
+fn verdict(results: Analysis, limit: Limit, style: Style) -> Text {
+  out_of = show(results.full_marks)
+  mark = results.pass_mark else {
+    chance = style.chance(results.scores.chance_to_reach(results.full_marks))
+    return "No pass mark meets your limit of {limit}.\n"
+      + "The chance of guessing even {out_of} of {out_of} is {chance}.\n"
+  }
+
+  chance = style.chance(results.scores.chance_to_reach(mark))
+  "Suggested pass mark: {show(mark)} of {out_of}\n"
+    + "The chance of guessing that or more is {chance}, and your limit is {limit}.\n"
+}
+
+fn ranking(quiz: Quiz, results: Analysis, style: Style) -> Text {
+  var rows: List<List<Text>> = [
+    ["Most guessable first", "Share", "Average", "Full marks", "Guesses"],
+  ]
+  for part in results.ranking {
+    rows.push([
+      "{part.number}. {quiz.exercises[part.number - 1].title}",
+      style.chance(part.share()),
+      "{style.average(part.scores)} of {show(part.full_marks)}",
+      style.chance(part.chance_of_full_marks()),
+      part.scores.total.decimal().with_commas(),
+    ])
+  }
+
+  unicode.format_table(rows, [:left, :right, :right, :right, :right])
+}
