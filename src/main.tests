@@ -63,6 +63,17 @@ test "exact fractions, and a limit that no pass mark meets" with scenarios {
   })
 }
 
+test "the tutor is warned if ticking everything pays" with scenarios {
+  fruit = "selection: Fruit\nright: pera | uva\nwrong: mesa\n"
+  with_tool(() => {
+    expect run_command("", input: fruit + "score: 1 per right").stdout
+      .ends_with("\nWarning: ticking every sensible option gets full marks in exercise 1.\n")
+    harmless = each("", "score: 1 per right\nchoose: 2", "score: 1 per right\nnot: mesa")
+    result = run_command("", input: fruit + harmless)
+    expect result.exit_code == 0 and not result.stdout.contains("Warning")
+  })
+}
+
 test "each way to fail" with scenarios {
   with_tool(() => {
     expect run_command("", input: "matching: A\n- dog")

@@ -16,6 +16,7 @@ pub data Line { number: Int, key: Text, value: Text }
 pub table Kind | heading: Str {
   matching     | "matching"
   word_bank    | "word bank"
+  selection    | "selection"
 }
 
 pub data Section { kind: Kind, heading: Line, lines: List<Line> }
@@ -73,6 +74,10 @@ pub fn setting(lines: [Line], key: Str) -> Line? {
   }
 
   found.first()
+}
+
+pub fn Section.required(self, key: Str) -> Line {
+  setting(@lines, key) else fail @heading.mistake("this exercise needs a `{key}` line")
 }
 
 // Refuses any other key, since a misspelled one would change the results if it were skipped. In

@@ -70,3 +70,28 @@ test "mistakes in a bank" {
     == "line 2: a hint goes below the blank that it's about"
   expect mistake("matching: A") == "line 1: this exercise has no `- prompt = answer` lines"
 }
+
+const fruit = "selection: Fruit; right: pera | uva; wrong: mesa | silla | gato"
+
+test "a selection has at least one tick, unless the student is told how many" {
+  expect scores(fruit) == "0:25 1:5 2:1"
+  expect scores("{fruit}; choose: 2") == "0:9 2:1"
+  expect scores("{fruit}; choose: 2; score: 1 per right") == "0:3 1:6 2:1"
+  expect scores("{fruit}; choose: 0 to 2; score: 1 if all right") == "0:15 1:1"
+  expect scores("{fruit}; score: 2 if all right, 1 if at most 1 mistake") == "0:25 1:5 2:1"
+}
+
+test "hints take options out of a selection" {
+  expect scores("{fruit}; choose: 2; not: gato") == "0:5 2:1"
+  expect scores("{fruit}; choose: 2; only: pera | uva") == "2:1"
+}
+
+test "mistakes in a selection" {
+  expect mistake("selection: A; right: a") == "line 1: this exercise needs a `wrong` line"
+  expect mistake("selection: A; right: a; wrong: b | a") == "line 1: `a` is an option twice"
+  expect mistake("{fruit}; not: uva")
+    == "line 4: this hint rules out `uva`, which is a right answer"
+  expect mistake("{fruit}; choose: two").starts_with("line 4: expected a number")
+  expect mistake("{fruit}; choose: {each("1", "3", "3 to 1", "1 to 6", "-1 to 2")}")
+    .starts_with("line 4: this has to allow")
+}

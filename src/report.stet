@@ -20,7 +20,7 @@ pub fn write(quiz: Quiz, style: Style) -> Text {
     score_table(results.scores, style),
     verdict(results, quiz.limit, style),
     ranking(quiz, results, style),
-  ].join("\n")
+  ].join("\n") + warnings(quiz)
 }
 
 fn Style.chance(self, chance: Fraction) -> Text {
@@ -100,4 +100,17 @@ fn ranking(quiz: Quiz, results: Analysis, style: Style) -> Text {
   }
 
   unicode.format_table(rows, [:left, :right, :right, :right, :right])
+}
+
+fn warnings(quiz: Quiz) -> Text {
+  var text = ""
+  for index, exercise in quiz.exercises {
+    if exercise.rewards_ticking_everything() {
+      text.add(
+        "\nWarning: ticking every sensible option gets full marks in exercise {index + 1}.\n"
+      )
+    }
+  }
+
+  text
 }

@@ -1,0 +1,46 @@
+// Reads a multiple selection.
+import ./exercise { Exercise }
+import ./outline { Line, Section, check_keys, setting }
+import ./score_line
+import ./selection { Selection }
+import ./vocabulary { Vocabulary }
+
+pub fn read(section: Section) -> Exercise {
+  check_keys(section.lines, ["right", "wrong", "only", "not", "group NAME", "choose", "score"])
+  right = section.required("right").items()
+  options = right + section.required("wrong").items()
+  vocabulary = Vocabulary(options, section.lines)
+  if vocabulary.copies.find_where(copies => copies > 1) is some(repeated) {
+    fail section.heading.mistake("`{vocabulary.words[repeated]}` is an option twice")
+  }
+
+  answers: List<Size> = List.filled_by(right.size, number => number)
+  var fits = vocabulary.all_fit()
+  for line in section.lines {
+    if line.key is "only" | "not" { vocabulary.rule_out(line, answers, edit fits) }
+  }
+
+  (fewest, most) = read_ticks(section.lines, right.size, options.size)
+  wrong = fits[right.size..].count(is_sensible => is_sensible)
+  Exercise {
+    title: section.heading.value,
+    task: :selection(Selection { right: right.size, wrong, fewest, most }),
+    credit: score_line.read(section.lines) else :per_answer(1, 1),
+  }
+}
+
+// The fewest and the most options that the student is told to tick.
+fn read_ticks(lines: [Line], right: Size, options: Size) -> (Size, Size) {
+  line = setting(lines, "choose") else return (1, options)
+  (low, high) = line.value.cut_text(" to ")
+  (some(fewest), some(most)) = (low.to_int(), (high else low).to_int())
+    else fail line.mistake("expected a number, or a range such as `1 to 3`")
+
+  if not (0 <= fewest <= right <= most <= options) {
+    fail line.mistake(
+      "this has to allow for ticking {right} of the {options} options, and no more than all"
+    )
+  }
+
+  (fewest, most)
+}
