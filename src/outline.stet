@@ -16,6 +16,7 @@ pub data Line { number: Int, key: Text, value: Text }
 pub table Kind | heading: Str {
   matching     | "matching"
   word_bank    | "word bank"
+  ordering     | "ordering"
   selection    | "selection"
 }
 

@@ -3,6 +3,7 @@ import ./exercise { Exercise }
 import ./limit { Limit, expected_limit }
 import ./outline { Line, Mistake, Section, check_keys, setting }
 import ./read_bank
+import ./read_ordering
 import ./read_selection
 
 pub data Quiz { title: Text?, limit: Limit, exercises: List<Exercise> }
@@ -31,6 +32,7 @@ fn read_limit(settings: [Line]) -> Limit {
 fn read_exercise(section: Section) -> Exercise {
   match section.kind {
     :matching | :word_bank => read_bank.read(section)
+    :ordering => read_ordering.read(section)
     :selection => read_selection.read(section)
   }
 }

@@ -95,3 +95,27 @@ test "mistakes in a selection" {
   expect mistake("{fruit}; choose: {each("1", "3", "3 to 1", "1 to 6", "-1 to 2")}")
     .starts_with("line 4: this has to allow")
 }
+
+const sentence = "ordering: A; sentence: El gato come pan."
+
+test "a sentence gets credit for each piece in its place" {
+  expect scores(sentence) == "0:9 1:8 2:6 4:1"
+  expect scores("{sentence}; score: 2 if all right") == "0:23 2:1"
+  expect scores("ordering: A; sentence: El gato | come | pan.") == "0:2 1:3 3:1"
+  expect scores("ordering: A; sentence: paso a paso") == "1:2 3:1"
+}
+
+test "hints keep words out of places" {
+  expect scores("{sentence}; only first: El; only last: pan.") == "2:1 4:1"
+  expect scores("{sentence}; only at 1: El; not at 2: pan.") == "1:1 2:2 4:1"
+  expect scores("{sentence}; not first: gato | come | pan.; not last: gato") == "1:1 2:2 4:1"
+}
+
+test "mistakes in an ordering" {
+  expect mistake("ordering: A") == "line 1: this exercise needs a `sentence` line"
+  expect mistake("{sentence}; not last: pan.")
+    == "line 3: this hint rules out `pan.`, which is a right answer"
+  expect mistake("{sentence}; not at {each("0", "5", "two")}: El")
+    == "line 3: the place has to be a number from 1 to 4"
+  expect mistake("{sentence}; reuse: yes").starts_with("line 3: `reuse` isn't known here")
+}

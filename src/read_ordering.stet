@@ -1,0 +1,57 @@
+// Reads a sentence to put in order. Each place in it is a blank, and its words are the bank.
+import ./board { Blank, Board }
+import ./exercise { Exercise }
+import ./outline { Line, Section, check_keys }
+import ./score_line
+import ./vocabulary { Vocabulary }
+
+const keys: List<Str> = [
+  "sentence",
+  "only first",
+  "not first",
+  "only last",
+  "not last",
+  "only at PLACE",
+  "not at PLACE",
+  "group NAME",
+  "score",
+]
+
+pub fn read(section: Section) -> Exercise {
+  check_keys(section.lines, keys)
+  sentence = section.required("sentence")
+  pieces: List<Text> = if sentence.value.has('|') {
+    sentence.items()
+  } else {
+    sentence.value.words().map(word => copy word)
+  }
+
+  vocabulary = Vocabulary(pieces, section.lines)
+  answers = pieces.map(piece => vocabulary.number(sentence, piece))
+
+  var fits = List.filled(answers.size, vocabulary.all_fit())
+  for line in section.lines {
+    ("only" | "not", some(position)) = line.key.cut(' ') else continue
+    place = read_place(line, position, answers.size)
+    vocabulary.rule_out(line, [answers[place]], edit fits[place])
+  }
+
+  blanks =
+    List.filled_by(answers.size, place => Blank { answer: answers[place], fits: fits[place] })
+  Exercise {
+    title: section.heading.value,
+    task: :each_word_once(Board { copies: vocabulary.copies, blanks }),
+    credit: score_line.read(section.lines) else :per_answer(1, 0),
+  }
+}
+
+// The tutor counts places from 1, and the result counts from 0.
+fn read_place(line: Line, position: Str, places: Int) -> Int {
+  if position == "first" { return 0 }
+  if position == "last" { return places - 1 }
+  if position.trim_prefix("at ").to_int() is some(place) and 1 <= place <= places {
+    return place - 1
+  }
+
+  fail line.mistake("the place has to be a number from 1 to {places}")
+}
