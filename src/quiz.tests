@@ -111,7 +111,22 @@ test "hints keep words out of places" {
   expect scores("{sentence}; not first: gato | come | pan.; not last: gato") == "1:1 2:2 4:1"
 }
 
+test "hints keep words from following each other" {
+  phrase = "ordering: A; sentence: la casa del perro"
+  expect scores("{phrase}; not after la: perro") == "0:7 1:6 2:4 4:1"
+  expect scores(
+    "{phrase}; only after la: casa; only after del: perro; group article: la | del; not last: article"
+  ) == "0:1 4:1"
+  expect scores(
+    "{phrase}; group article: la | del; group noun: casa | perro; only after article: noun; not last: article"
+  ) == "0:1 2:2 4:1"
+}
+
 test "mistakes in an ordering" {
+  expect mistake("{sentence}; not after El: gato")
+    == "line 3: this hint rules out `gato`, which is a right answer"
+  expect mistake("{sentence}; not after el: come")
+    == "line 3: `el` isn't one of this exercise's words"
   expect mistake("ordering: A") == "line 1: this exercise needs a `sentence` line"
   expect mistake("{sentence}; not last: pan.")
     == "line 3: this hint rules out `pan.`, which is a right answer"

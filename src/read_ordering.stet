@@ -13,6 +13,8 @@ const keys: List<Str> = [
   "not last",
   "only at PLACE",
   "not at PLACE",
+  "only after WORD",
+  "not after WORD",
   "group NAME",
   "score",
 ]
@@ -29,20 +31,42 @@ pub fn read(section: Section) -> Exercise {
   vocabulary = Vocabulary(pieces, section.lines)
   answers = pieces.map(piece => vocabulary.number(sentence, piece))
 
-  var fits = List.filled(answers.size, vocabulary.all_fit())
+  var fits = List.filled(answers.size, vocabulary.all_fit()), clashes = Set<(Int, Int)>()
   for line in section.lines {
     ("only" | "not", some(position)) = line.key.cut(' ') else continue
-    place = read_place(line, position, answers.size)
-    vocabulary.rule_out(line, [answers[place]], edit fits[place])
+    if position.strip_prefix("after ") is some(name) {
+      clashes.add_all(read_clashes(line, name, vocabulary, answers))
+    } else {
+      place = read_place(line, position, answers.size)
+      vocabulary.rule_out(line, [answers[place]], edit fits[place])
+    }
   }
 
   blanks =
     List.filled_by(answers.size, place => Blank { answer: answers[place], fits: fits[place] })
   Exercise {
     title: section.heading.value,
-    task: :each_word_once(Board { copies: vocabulary.copies, blanks }),
+    task: :each_word_once(Board { copies: vocabulary.copies, blanks, clashes }),
     credit: score_line.read(section.lines) else :per_answer(1, 0),
   }
+}
+
+// Reads a hint about what may directly follow the word or the group with this name.
+fn read_clashes(hint: Line, name: Str, vocabulary: Vocabulary, answers: [Size]) -> Set<(Int, Int)> {
+  var clashes = Set<(Int, Int)>()
+  for first in vocabulary.named(hint, [name]) {
+    var right_followers = List<Size>(), follows = vocabulary.all_fit()
+    for place in 1..answers.size {
+      if answers[place - 1] == first { right_followers.push(answers[place]) }
+    }
+
+    vocabulary.rule_out(hint, right_followers, edit follows)
+    for second, may_follow in follows {
+      if not may_follow { clashes.add((first, second)) }
+    }
+  }
+
+  clashes
 }
 
 // The tutor counts places from 1, and the result counts from 0.

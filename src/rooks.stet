@@ -14,12 +14,13 @@ import big { Nat }
 import ./board { Board }
 import ./polynomial { Polynomial }
 
-// Either all the copies of one word, or words of one copy each that fit the same blanks.
+// Either all the copies of one word, or words of one copy each that the hints treat alike.
 type Group {
   words: List<Int>,
   capacity: Int,
-  last_use: Int = -1,   // The last turn whose blank it fits.
-  last_rook: Int = -1,  // The last turn that can put a rook on one of its several words.
+  not_before: List<Int> = [],  // The groups that can't fill the next blank.
+  last_use: Int = -1,          // The last turn whose blank it fits.
+  last_rook: Int = -1,         // The last turn that can put a rook on one of its several words.
 }
 
 // A blank, in terms of groups.
@@ -27,11 +28,20 @@ type Turn { answer_group: Int, fitting_groups: List<Int> }
 
 type Plan { groups: List<Group>, turns: List<Turn> }
 
-// For each group, how many blanks it has filled, and how many of those by a rook.
-type State { used: List<Int>, rooks: List<Int> }
+type State {
+  used: List<Int>,         // For each group, how many blanks it has filled.
+  rooks: List<Int>,        // How many of those it filled by a rook.
+  barred: List<Int> = [],  // The groups that clash with the word in the previous blank.
+}
 
 // Counts the sensible guesses with no blanks right, with one right, and so on.
-pub fn count(board: Board) -> List<Nat> { rook_polynomial(board).at_x_minus_one().counts() }
+pub fn count(board: Board) -> List<Nat> {
+  var counts = rook_polynomial(board).at_x_minus_one().counts()
+
+  // Clashes may leave no way to get them all right.
+  counts.grow_to(board.blanks.size + 1, Nat.zero())
+  counts
+}
 
 fn rook_polynomial(board: Board) -> Polynomial {
   plan = Plan(board)
@@ -60,9 +70,10 @@ fn Plan.take_turn(
   turn = @turns[now]
   for at in turn.fitting_groups {
     group = @groups[at]
-    if state.used[at] == group.capacity { continue }
+    if state.used[at] == group.capacity or state.barred.has(at) { continue }
     var after = copy state
     after.used[at] += 1
+    after.barred = copy group.not_before
 
     // While rooks may still claim words of this group, we don't know how many are left to choose
     // from. `settle` counts those choices later.
@@ -106,18 +117,21 @@ fn Group.choices(self, used: Int) -> Int {
 
 fn Plan.new(board: Board) -> Plan {
   var groups = find_groups(board), turns = List<Turn>()
+  for at in 0..groups.size {
+    first = groups[at].words[0]
+    groups[at].not_before = groups_where(groups, word => board.clashes.has((first, word)))
+  }
+
   for blank in board.blanks {
     turns.push(Turn {
       answer_group: groups.find_where(group => group.words.has(blank.answer))
         else panic("every word is in a group"),
-      fitting_groups: List
-        .filled_by(groups.size, at => at)
-        .filter(at => blank.fits[groups[at].words[0]]),
+      fitting_groups: groups_where(groups, word => blank.fits[word]),
     })
   }
 
-  // Any order gives the same counts, but this one settles each group before it opens the next.
-  turns.sort_by(turn => turn.answer_group)
+  // Without clashes any order gives the same counts, and this one has one group open at a time.
+  if board.clashes.is_empty() { turns.sort_by(turn => turn.answer_group) }
   for now, turn in turns {
     for at in turn.fitting_groups { groups[at].last_use = now }
     if groups[turn.answer_group].words.size > 1 { groups[turn.answer_group].last_rook = now }
@@ -126,14 +140,24 @@ fn Plan.new(board: Board) -> Plan {
   Plan { groups, turns }
 }
 
+// The groups whose words pass a test that the hints decide, so that one word can speak for the
+// rest.
+fn groups_where(groups: [Group], passes: fn(Int) -> Bool) -> List<Int> {
+  List.filled_by(groups.size, at => at).filter(at => passes(groups[at].words[0]))
+}
+
 // What words have to share to be in one group.
-type Likeness { fits: List<Bool>, repeated_word: Int? }
+type Likeness { fits: List<Bool>, clashes: List<(Bool, Bool)>, repeated_word: Int? }
 
 fn find_groups(board: Board) -> List<Group> {
   var groups = Map<Likeness, Group>()
   for word, copies in board.copies {
     likeness = Likeness {
       fits: board.blanks.map(blank => blank.fits[word]),
+      clashes: List.filled_by(
+        board.copies.size,
+        other => (board.clashes.has((word, other)), board.clashes.has((other, word))),
+      ),
       repeated_word: if copies > 1 { word } else { none },
     }
 

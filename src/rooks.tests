@@ -1,5 +1,5 @@
 import ./board { Blank }
-import ./boards { DrawnBoard, all_sheets, count_by_right_answers }
+import ./boards { DrawnBoard, Word, all_sheets, count_by_right_answers }
 
 // Blank i has the answer i, and each word is in the bank once.
 fn board_of(blanks: Int, words: Int, fits: fn(Int, Int) -> Bool) -> Board {
@@ -46,4 +46,22 @@ test "the counts match writing out every sheet that reuses nothing" (drawn: Draw
   board = drawn.board()
   sheets = all_sheets(board).filter(sheet => stays_within_the_bank(board, sheet))
   expect count(board) == count_by_right_answers(board, sheets)
+}
+
+test "the counts leave out sheets whose neighbors clash" (
+  drawn: DrawnBoard,
+  pairs: List<(Word, Word)>,
+) {
+  board = Board { ..drawn.board(), clashes: Set.of(pairs.map(((a, b)) => (Int(a), Int(b)))) }
+  sheets = all_sheets(board)
+    .filter(sheet => stays_within_the_bank(board, sheet) and not has_clash(board, sheet))
+  expect count(board) == count_by_right_answers(board, sheets)
+}
+
+fn has_clash(board: Board, sheet: [Int]) -> Bool {
+  any at in 1..sheet.size { board.clashes.has((sheet[at - 1], sheet[at])) }
+}
+
+test "there's a count for every number right, even if the answers clash" {
+  expect counted(Board { ..board_of(2, 2, (_, _) => true), clashes: Set.of([(0, 1)]) }) == "1 0 0"
 }
