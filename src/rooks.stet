@@ -10,9 +10,15 @@
 // left, so we go through the blanks in turn, and keep a polynomial for each state of the bank.
 // Words that the hints treat alike form a group, and a state only says how much of each group is
 // used.
+//
+// Hints that each rule out just a few words would split the groups down to single words. So we let
+// those words fit after all, and cancel the guesses that use them with rooks that count as -1.
 import big { Nat }
-import ./board { Board }
+import ./board { Blank, Board }
 import ./polynomial { Polynomial }
+
+// A blank that rules out at most this many words cancels them. This only affects the speed.
+const usual_most_canceled = 3
 
 // Either all the copies of one word, or words of one copy each that the hints treat alike.
 type Group {
@@ -23,35 +29,42 @@ type Group {
   last_rook: Int = -1,         // The last turn that can put a rook on one of its several words.
 }
 
-// A blank, in terms of groups.
-type Turn { answer_group: Int, fitting_groups: List<Int> }
+// A place for a rook: a blank's right answer, or a word that it cancels.
+type Square { word: Int, group: Int, is_right: Bool }
 
-type Plan { groups: List<Group>, turns: List<Turn> }
+// A blank, in terms of groups.
+type Turn { fitting_groups: List<Int>, answer_group: Int, squares: List<Square> }
+
+type Plan {
+  groups: List<Group>,
+  turns: List<Turn>,
+  last_square: List<Int>,  // For each word, the last turn that can put a rook on it.
+}
 
 type State {
   used: List<Int>,         // For each group, how many blanks it has filled.
   rooks: List<Int>,        // How many of those it filled by a rook.
+  taken: List<Int> = [],   // The words that have a rook and a later square too, in order.
   barred: List<Int> = [],  // The groups that clash with the word in the previous blank.
 }
 
 // Counts the sensible guesses with no blanks right, with one right, and so on.
-pub fn count(board: Board) -> List<Nat> {
-  var counts = rook_polynomial(board).at_x_minus_one().counts()
+pub fn count(board: Board, most_canceled: Int = usual_most_canceled) -> List<Nat> {
+  var counts = Plan(board, most_canceled).rook_polynomial().at_x_minus_one().counts()
 
   // Clashes may leave no way to get them all right.
   counts.grow_to(board.blanks.size + 1, Nat.zero())
   counts
 }
 
-fn rook_polynomial(board: Board) -> Polynomial {
-  plan = Plan(board)
-  unused = List.filled(plan.groups.size, 0)
+fn Plan.rook_polynomial(self) -> Polynomial {
+  unused = List.filled(@groups.size, 0)
   var states = Map<State, Polynomial>()
   states[State { used: unused, rooks: unused }] = Polynomial.of([1])
-  for now in 0..plan.turns.size {
+  for now in 0..@turns.size {
     var next = Map<State, Polynomial>()
-    for state, ways in states { plan.take_turn(now, state, ways, edit next) }
-    states = plan.settle(now, states: next)
+    for state, ways in states { @take_turn(now, state, ways, edit next) }
+    states = @settle(now, states: next)
   }
 
   var total = Polynomial {}
@@ -73,6 +86,7 @@ fn Plan.take_turn(
     if state.used[at] == group.capacity or state.barred.has(at) { continue }
     var after = copy state
     after.used[at] += 1
+    after.taken.retain(word => now < @last_square[word])
     after.barred = copy group.not_before
 
     // While rooks may still claim words of this group, we don't know how many are left to choose
@@ -81,10 +95,24 @@ fn Plan.take_turn(
     choices = if is_open { 1 } else { group.choices(state.used[at]) }
     next.get_or_insert(after, Polynomial {}).add(ways, choices)
 
-    if at == turn.answer_group {
-      if is_open { after.rooks[at] += 1 }
-      next.get_or_insert(after, Polynomial {}).add(ways, power: 1)
+    for square in turn.squares {
+      if square.group != at or state.taken.has(square.word) { continue }
+      var with_rook = copy after
+      if is_open {
+        with_rook.place_rook(square, has_later_square: now < @last_square[square.word])
+      }
+
+      edit sum = next.get_or_insert(with_rook, Polynomial {})
+      if square.is_right { sum.add(ways, power: 1) } else { sum.add(ways, -1) }
     }
+  }
+}
+
+fn State.place_rook(edit self, square: Square, has_later_square: Bool) {
+  @rooks[square.group] += 1
+  if has_later_square {
+    @taken.push(square.word)
+    @taken.sort()
   }
 }
 
@@ -115,45 +143,50 @@ fn Group.choices(self, used: Int) -> Int {
   if @words.size == 1 { 1 } else { @words.size - used }
 }
 
-fn Plan.new(board: Board) -> Plan {
-  var groups = find_groups(board), turns = List<Turn>()
-  for at in 0..groups.size {
-    first = groups[at].words[0]
-    groups[at].not_before = groups_where(groups, word => board.clashes.has((first, word)))
-  }
+fn Plan.new(board: Board, most_canceled: Int) -> Plan {
+  var groups = find_groups(board, most_canceled)
+  var turns = board.blanks.map(blank => Turn(blank, groups))
 
-  for blank in board.blanks {
-    turns.push(Turn {
-      answer_group: groups.find_where(group => group.words.has(blank.answer))
-        else panic("every word is in a group"),
-      fitting_groups: groups_where(groups, word => blank.fits[word]),
-    })
-  }
-
-  // Without clashes any order gives the same counts, and this one has one group open at a time.
+  // Without clashes any order gives the same counts, and this one has few groups open at a time.
   if board.clashes.is_empty() { turns.sort_by(turn => turn.answer_group) }
+
+  var last_square = List.filled(board.copies.size, -1)
   for now, turn in turns {
     for at in turn.fitting_groups { groups[at].last_use = now }
-    if groups[turn.answer_group].words.size > 1 { groups[turn.answer_group].last_rook = now }
+    for square in turn.squares {
+      last_square[square.word] = now
+      if groups[square.group].words.size > 1 { groups[square.group].last_rook = now }
+    }
   }
 
-  Plan { groups, turns }
+  Plan { groups, turns, last_square }
 }
 
-// The groups whose words pass a test that the hints decide, so that one word can speak for the
-// rest.
-fn groups_where(groups: [Group], passes: fn(Int) -> Bool) -> List<Int> {
-  List.filled_by(groups.size, at => at).filter(at => passes(groups[at].words[0]))
+// A group fits if any of its words does, and the blank cancels the others.
+fn Turn.new(blank: Blank, groups: [Group]) -> Turn {
+  var fitting_groups = List<Int>(), squares = List<Square>()
+  for at, group in groups {
+    if not group.words.any(word => blank.fits[word]) { continue }
+    fitting_groups.push(at)
+    for word in group.words {
+      is_right = word == blank.answer
+      if is_right or not blank.fits[word] { squares.push(Square { word, group: at, is_right }) }
+    }
+  }
+
+  answer = squares.first_where(square => square.is_right) else panic("a right answer always fits")
+  Turn { fitting_groups, answer_group: answer.group, squares }
 }
 
 // What words have to share to be in one group.
 type Likeness { fits: List<Bool>, clashes: List<(Bool, Bool)>, repeated_word: Int? }
 
-fn find_groups(board: Board) -> List<Group> {
-  var groups = Map<Likeness, Group>()
+fn find_groups(board: Board, most_canceled: Int) -> List<Group> {
+  splitting = board.blanks.filter(blank => blank.fits.count(fits => not fits) > most_canceled)
+  var by_likeness = Map<Likeness, Group>()
   for word, copies in board.copies {
     likeness = Likeness {
-      fits: board.blanks.map(blank => blank.fits[word]),
+      fits: splitting.map(blank => blank.fits[word]),
       clashes: List.filled_by(
         board.copies.size,
         other => (board.clashes.has((word, other)), board.clashes.has((other, word))),
@@ -161,11 +194,22 @@ fn find_groups(board: Board) -> List<Group> {
       repeated_word: if copies > 1 { word } else { none },
     }
 
-    edit group = groups.get_or_insert(likeness, Group { words: [], capacity: 0 })
+    edit group = by_likeness.get_or_insert(likeness, Group { words: [], capacity: 0 })
     group.words.push(word)
     group.capacity += copies
   }
 
   // This brings together groups that compete for the same blanks, so that fewer are in use at once.
-  groups.entry_list().sorted_by(entry => entry.key.fits[..]).map(entry => entry.value)
+  var groups =
+    by_likeness.entry_list().sorted_by(entry => entry.key.fits[..]).map(entry => entry.value)
+
+  // A group's words all have the same clashes, so its first can speak for the rest.
+  firsts = groups.map(group => group.words[0])
+  for edit group in groups {
+    for at, first in firsts {
+      if board.clashes.has((group.words[0], first)) { group.not_before.push(at) }
+    }
+  }
+
+  groups
 }

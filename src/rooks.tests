@@ -1,3 +1,4 @@
+import random
 import ./board { Blank }
 import ./boards { DrawnBoard, Word, all_sheets, count_by_right_answers }
 
@@ -15,7 +16,8 @@ fn board_of(blanks: Int, words: Int, fits: fn(Int, Int) -> Bool) -> Board {
 fn counted(board: Board) -> Text { count(board).map(ways => "{ways}").join(" ") }
 
 test "with no hints, the rook polynomial is C(n, k) (n - k)!" {
-  expect rook_polynomial(board_of(4, 4, (_, _) => true)) == Polynomial.of([24, 24, 12, 4, 1])
+  expect Plan(board_of(4, 4, (_, _) => true), 0).rook_polynomial()
+    == Polynomial.of([24, 24, 12, 4, 1])
 }
 
 test "with no hints, the counts are the rencontres numbers" {
@@ -45,7 +47,7 @@ fn stays_within_the_bank(board: Board, sheet: [Int]) -> Bool {
 test "the counts match writing out every sheet that reuses nothing" (drawn: DrawnBoard) {
   board = drawn.board()
   sheets = all_sheets(board).filter(sheet => stays_within_the_bank(board, sheet))
-  expect count(board) == count_by_right_answers(board, sheets)
+  expect count(board, most_canceled: each(0, 2, 6)) == count_by_right_answers(board, sheets)
 }
 
 test "the counts leave out sheets whose neighbors clash" (
@@ -55,7 +57,7 @@ test "the counts leave out sheets whose neighbors clash" (
   board = Board { ..drawn.board(), clashes: Set.of(pairs.map(((a, b)) => (Int(a), Int(b)))) }
   sheets = all_sheets(board)
     .filter(sheet => stays_within_the_bank(board, sheet) and not has_clash(board, sheet))
-  expect count(board) == count_by_right_answers(board, sheets)
+  expect count(board, most_canceled: each(0, 2, 6)) == count_by_right_answers(board, sheets)
 }
 
 fn has_clash(board: Board, sheet: [Int]) -> Bool {
@@ -64,4 +66,37 @@ fn has_clash(board: Board, sheet: [Int]) -> Bool {
 
 test "there's a count for every number right, even if the answers clash" {
   expect counted(Board { ..board_of(2, 2, (_, _) => true), clashes: Set.of([(0, 1)]) }) == "1 0 0"
+}
+
+// Drawn boards tend to be small. This has seven blanks, and mixes genders with scattered hints.
+fn crowded_board(seed: u64) -> Board {
+  var rng = random.new(seed)
+  words = 6 + rng.below(3)
+  var board = Board { copies: List.filled(words, 1), blanks: [] }
+  var tiles = List.filled_by(words, word => word)
+  for _ in 0..max(7 - words, rng.below(2)) {
+    repeated = rng.below(words)
+    board.copies[repeated] += 1
+    tiles.push(repeated)
+  }
+
+  rng.shuffle(edit tiles)
+  for answer in tiles.first_items(7) {
+    shows_gender = rng.below(2) == 0
+    var fits = List.filled_by(words, word => not shows_gender or word % 2 == answer % 2)
+    for _ in 0..rng.below(3) { fits[rng.below(words)] = false }
+    fits[answer] = true
+    board.blanks.push(Blank { answer, fits })
+  }
+
+  for _ in 0..rng.below(3) { board.clashes.add((rng.below(words), rng.below(words))) }
+  board
+}
+
+test "crowded boards match writing out every sheet, however the hints are handled" {
+  board = crowded_board(u64(each(0..40)))
+  sheets = all_sheets(board)
+    .filter(sheet => stays_within_the_bank(board, sheet) and not has_clash(board, sheet))
+  expected = count_by_right_answers(board, sheets)
+  for most_canceled in 0..8 { expect count(board, most_canceled) == expected }
 }
