@@ -147,8 +147,8 @@ fn Plan.new(board: Board, most_canceled: Int) -> Plan {
   var groups = find_groups(board, most_canceled)
   var turns = board.blanks.map(blank => Turn(blank, groups))
 
-  // Without clashes any order gives the same counts, and this one has few groups open at a time.
-  if board.clashes.is_empty() { turns.sort_by(turn => turn.answer_group) }
+  // Without clashes, any order gives the same counts.
+  if board.clashes.is_empty() { turns = in_quick_order(turns, board.copies.size) }
 
   var last_square = List.filled(board.copies.size, -1)
   for now, turn in turns {
@@ -160,6 +160,35 @@ fn Plan.new(board: Board, most_canceled: Int) -> Plan {
   }
 
   Plan { groups, turns, last_square }
+}
+
+// Keeps the states few. It finishes one group's answers before the next one's, and among those it
+// prefers the turn that leaves the fewest words with squares both behind and ahead.
+fn in_quick_order(take waiting: List<Turn>, words: Int) -> List<Turn> {
+  var ahead = List.filled(words, 0), is_started = List.filled(words, false)
+  for turn in waiting {
+    for square in turn.squares { ahead[square.word] += 1 }
+  }
+
+  var ordered = List<Turn>()
+  while not waiting.is_empty() {
+    best = waiting.find_min_by(
+      turn => (
+        turn.answer_group,
+        turn.squares.count(square => not is_started[square.word])
+          - turn.squares.count(square => ahead[square.word] == 1),
+      )
+    ) else panic("a turn is waiting")
+    turn = waiting.remove(best)
+    for square in turn.squares {
+      ahead[square.word] -= 1
+      is_started[square.word] = true
+    }
+
+    ordered.push(turn)
+  }
+
+  ordered
 }
 
 // A group fits if any of its words does, and the blank cancels the others.
