@@ -1,0 +1,51 @@
+// Whole quizzes, from the file's bytes to the report.
+import ./credit
+import ./outline { Mistake }
+
+const market: [u8] = embed "../examples/market.quiz"
+
+// Whatever the file holds, it's refused with a mistake, or its results make sense.
+fn check_quiz(bytes: [u8]) {
+  parsed = quiz.read(bytes) catch Mistake(_) { return }
+  results = analysis.analyze(parsed.exercises, parsed.limit.chance)
+  scores = results.scores.ways.keys()
+  step = credit.common_step(parsed.exercises.map(exercise => exercise.credit))
+
+  // The answer key is a sensible guess, and nothing beats it.
+  expect scores.max() == results.full_marks
+  expect scores.all(score => score >= 0 and score.units % step.units == 0)
+
+  // The first row's chance of "this or more" is the sum of all the printed rows.
+  first_row = score_table(results.scores, :exact).lines()[1]
+  expect first_row.words().get(2) == "1"
+  expect write(parsed, :rounded).contains("No pass mark") == (results.pass_mark is none)
+}
+
+test "the example quiz" {
+  check_quiz(market)
+
+  // These figures come from a separate listing of every guess at each exercise.
+  printed = write(quiz.read(market), :rounded)
+  expect printed.contains("Sensible guesses: 11,980,800\n")
+  expect printed.contains(
+    "Suggested pass mark: 8 of 16\nThe chance of guessing that or more is 3.75%"
+  )
+}
+
+test "a quiz with a damaged byte" (position: u16, new_byte: u8?) {
+  var bytes = copy market
+  index = Int(position) % bytes.size
+  if new_byte is some(byte) { bytes[index] = byte } else { bytes.truncate(index) }
+  check_quiz(bytes)
+}
+
+test "a quiz with a line left out, repeated or moved" {
+  lines = (market.utf8() else panic("it's text")).lines()
+  var changed = copy lines
+  moved = changed.remove(each(0..lines.size))
+  check_quiz(changed.join("\n"))
+  for at in 0..changed.size by 5 {
+    check_quiz((changed[..at] + [moved] + changed[at..]).join("\n"))
+    check_quiz((lines[..at] + [moved] + lines[at..]).join("\n"))
+  }
+}

@@ -1,0 +1,43 @@
+#!/bin/sh
+# Runs quizzes that are far larger than a tutor would set, and whose answers are known.
+set -eu
+
+expect_text() {
+  grep -qF -- "$1" out || { echo "expected '$1', but got: $(head -c 500 out)"; exit 1; }
+}
+
+# With no hints, a guess gets one match right on average, however many there are.
+{
+  echo 'matching: Long'
+  for i in $(seq 300); do echo "- prompt = word$i"; done
+} | "$PROGRAM" > out
+expect_text 'Average score by guessing: 1.00 of 300'
+expect_text 'Suggested pass mark: 4 of 300'
+
+# Ruling out each blank's neighbor leaves as many guesses as there are derangements of 20.
+{
+  echo 'word bank: Neighbors'
+  for i in $(seq 20); do
+    echo "- prompt = word$i"
+    echo "not: word$((i % 20 + 1))"
+  done
+} | "$PROGRAM" > out
+expect_text 'Sensible guesses: 895,014,631,192,902,121'
+
+# Four endings make four matches, and each gives one point on average.
+{
+  echo 'word bank: Endings'
+  for ending in o a os as; do
+    echo "group $ending: $(seq -s ' | ' -f "word%g$ending" 25)"
+    for i in $(seq 25); do
+      echo "- prompt = word$i$ending"
+      echo "only: $ending"
+    done
+  done
+} | "$PROGRAM" --exact > out
+expect_text 'Average score by guessing: 4 of 100'
+
+# A thousand coin tosses reach 527 heads with a chance of 4.68%, and 526 with 5.34%.
+for i in $(seq 1000); do printf 'selection: Coin\nright: a\nwrong: b\nchoose: 1\n'; done | "$PROGRAM" > out
+expect_text 'Suggested pass mark: 527 of 1000'
+expect_text 'is 4.68%'
