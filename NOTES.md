@@ -18,3 +18,19 @@
 5. Guessing reaches the suggested pass mark no more often than my limit, and no lower mark would do.
 6. If no pass mark meets my limit, I'm told so, and only then.
 7. A mistake in my quiz file is pointed out, and never turned into a wrong number.
+
+## Other rules
+- Words are identical if they're spelled the same, however their accents and spaces were typed.
+  Capitals and punctuation count, so `El` isn't `el`, and `pan.` isn't `pan`.
+- A hint that rules out a right answer is a mistake, so full marks can always be guessed.
+- An unknown key, a setting given twice, an option listed twice in a selection, and an exercise
+  that's worth nothing are mistakes too. Only the first mistake is reported.
+- The bands of a score go from fewest mistakes to most, and each is worth less than the one before.
+- A number in a `score` line is at most 1,000,000 points.
+- A student passes with the pass mark or more, and a chance that equals the limit meets it.
+- The marks go up in the largest step that divides one point and every amount in the scoring rules.
+- The table lists only the scores that some guess gets. Percentages are rounded half up, so they may
+  not add up to 100, but a chance that's neither 0 nor 1 is never shown as 0.00% or 100.00%.
+- Exercises with the same share are ranked by their chance of full marks, and then in the quiz's order.
+- The report warns of a selection in which ticking every sensible option gets full marks, although
+  some of them are wrong.
