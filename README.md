@@ -89,7 +89,7 @@ Proved, for any counts of guesses:
 - The exact chances of the scores total one, for an exercise and for a quiz.
 - Two exercises together have as many guesses as their own numbers multiplied.
 - Guessing reaches the suggested pass mark no more often than the limit, and reaches each lower step
-  of the marks more often. No mark is suggested only if none up to full marks would meet the limit.
+  of the marks more often. If the search finds no mark, then none up to full marks meets the limit.
 - No answer sheet scores below zero, or above its exercise's full marks.
 
 Only tested:
@@ -97,6 +97,7 @@ Only tested:
   interchangeable, and that hints rule out just what they say. They're compared with writing out
   every answer sheet for small exercises, and with known numbers for large ones.
 - Which score each guess gets, in an exercise and in the whole quiz, and the size of the marks' steps.
-- Reading the quiz, ranking the exercises, and putting the results into the report.
+- Reading the quiz, giving the search the right limit and scores, ranking the exercises, and putting
+  the results into the report.
 
 Checked on every run: no count of guesses comes out negative.
