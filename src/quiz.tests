@@ -1,4 +1,7 @@
-import ./points { show }
+import random
+import ./drawn_exercises { draw_exercise }
+import ./fraction { nat }
+import ./points { Points, show }
 
 // For a quiz of one exercise, each score and how many guesses get it. A semicolon ends a line.
 fn scores(text: Str) -> Text {
@@ -134,3 +137,25 @@ test "mistakes in an ordering" {
     == "line 3: the place has to be a number from 1 to 4"
   expect mistake("{sentence}; reuse: yes").starts_with("line 3: `reuse` isn't known here")
 }
+
+fn check_drawn_exercise(seed: Int) {
+  var rng = random.new(seed)
+  drawn = draw_exercise(edit rng)
+  text = (["{drawn.heading}: A"] + drawn.lines).join("\n")
+  exercise = read(text).exercises[0]
+  by_hand = Map.of(
+    Set.of(drawn.scores).keys(),
+    score => (Points.units(score), nat(drawn.scores.count(other => other == score))),
+  )
+
+  // The text is on both sides so that a failure shows it.
+  expect (text, exercise.scores().ways, exercise.full_marks().units)
+    == (text, by_hand, drawn.full_marks)
+}
+
+test "a drawn exercise scores what writing out every sheet does" (seed: Int) {
+  check_drawn_exercise(seed)
+}
+
+// Generated seeds lean toward the same few numbers.
+test "so do five hundred different ones" { check_drawn_exercise(each(0..500)) }
