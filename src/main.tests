@@ -1,5 +1,7 @@
 // These tests run the real main on a simulated machine.
+import random
 import server/scenarios { CommandResult, run_command, start_command }
+import ./drawn_quizzes { DrawnQuiz, draw_limit, draw_quiz, without_padding }
 
 const animals = """
   title: Unit 1
@@ -60,6 +62,17 @@ test "exact fractions, and a limit that no pass mark meets" with scenarios {
     """
   with_tool(() => {
     expect run_command("quiz --exact --limit 4%") == CommandResult { stdout: expected }
+  })
+}
+
+test "a drawn quiz keeps its own limit, unless --limit gives another" with scenarios {
+  var rng = random.new(each(0..20))
+  drawn = draw_quiz(edit rng)
+  limit = draw_limit(edit rng, drawn.sheets)
+  with_tool(() => {
+    expect without_padding(run_command("", input: drawn.file).stdout) == drawn.report(false)
+    overridden = run_command("--exact --limit '{limit.written}'", input: drawn.file)
+    expect without_padding(overridden.stdout) == DrawnQuiz { ..drawn, limit }.report(true)
   })
 }
 

@@ -1,5 +1,7 @@
 // Whole quizzes, from the file's bytes to the report.
+import random
 import ./credit
+import ./drawn_quizzes { draw_quiz, without_padding }
 import ./outline { Mistake }
 
 const market: [u8] = embed "../examples/market.quiz"
@@ -49,3 +51,21 @@ test "a quiz with a line left out, repeated or moved" {
     check_quiz((lines[..at] + [moved] + lines[at..]).join("\n"))
   }
 }
+
+fn check_drawn_quiz(seed: Int) {
+  var rng = random.new(seed)
+  drawn = draw_quiz(edit rng)
+  parsed = quiz.read(drawn.file)
+  for style in Style.all {
+    // The file is on both sides so that a failure shows it.
+    expect (drawn.file, without_padding(write(parsed, style)))
+      == (drawn.file, drawn.report(is_exact: style == :exact))
+  }
+}
+
+test "a drawn quiz's report says what writing out every sheet does" (seed: Int) {
+  check_drawn_quiz(seed)
+}
+
+// Generated seeds lean toward the same few numbers.
+test "so do three hundred different ones" { check_drawn_quiz(each(0..300)) }

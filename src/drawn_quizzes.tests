@@ -1,0 +1,191 @@
+// Draws a whole quiz as a file, and works out by hand what its report has to say. Like
+// drawn_exercises.tests, it shares no code with the program.
+import random { Rng }
+import unicode
+import ./drawn_exercises { Drawn, draw_exercise, in_points, pick }
+
+pub data DrawnLimit { written: Text, times: Int, out_of: Int }
+
+pub data DrawnQuiz {
+  file: Text,
+  exercises: List<Drawn>,
+  sheets: Map<Int, Int>,  // How many sheets for the whole quiz get each score, in hundredths.
+  limit: DrawnLimit,
+}
+
+pub fn draw_quiz(edit rng: Rng) -> DrawnQuiz {
+  var exercises = List<Drawn>()
+  for _ in 0..rng.between(1, 4) {
+    // An exercise that's set twice ties in the ranking.
+    is_repeat = not exercises.is_empty() and rng.below(5) == 0
+    exercises.push(if is_repeat { exercises[0] } else { draw_exercise(edit rng) })
+  }
+
+  var sheets = Map.of_pairs([(0, 1)])
+  for exercise in exercises {
+    var longer = Map<Int, Int>()
+    for so_far, count in sheets {
+      for score in exercise.scores { longer.get_or_insert(so_far + score, 0) += count }
+    }
+
+    sheets = longer
+  }
+
+  var lines: List<Text> = ["title: Drawn"]
+  var limit = DrawnLimit { written: "5%", times: 5, out_of: 100 }
+  if rng.below(5) > 0 {
+    limit = draw_limit(edit rng, sheets)
+    lines.insert(rng.below(2), "limit: {limit.written}")
+  }
+
+  for index, exercise in exercises {
+    lines.push("{exercise.heading}: Part{index + 1}")
+    lines.extend(exercise.lines)
+  }
+
+  DrawnQuiz { file: lines.map(line => typed(edit rng, line)).join(""), exercises, sheets, limit }
+}
+
+// It's often exactly the chance of reaching some score, or just under that.
+pub fn draw_limit(edit rng: Rng, sheets: Map<Int, Int>) -> DrawnLimit {
+  if rng.below(2) == 0 {
+    hundredths = pick(edit rng, [0, 10, 100, 250, 1000, 3333, 5000, 10000])
+    return DrawnLimit { written: "{in_points(hundredths)}%", times: hundredths, out_of: 10000 }
+  }
+
+  times = reaching(sheets, pick(edit rng, sheets.keys())) - rng.below(2)
+  out_of = reaching(sheets, 0)
+  DrawnLimit { written: "{times} in {out_of}", times, out_of }
+}
+
+// One of the many ways to type the same line.
+fn typed(edit rng: Rng, line: Str) -> Text {
+  accented = if rng.below(2) == 0 { unicode.nfd(line) } else { copy line }
+  pick(edit rng, ["", "  ", "\t", "\n", "# - a = b\n"])
+    + accented.replace(" ", pick(edit rng, [" ", " ", "  ", "\u{a0}"]))
+    + pick(edit rng, ["\n", " \n", "\r\n"])
+}
+
+fn reaching(sheets: Map<Int, Int>, mark: Int) -> Int {
+  sheets.entry_list().sum(entry => if entry.key >= mark { entry.value } else { 0 })
+}
+
+// ---- The report
+
+// Makes each run of spaces one space, so that the columns' widths don't matter.
+pub fn without_padding(report: Str) -> List<Text> {
+  report.lines().map(line => line.words().list().join(" "))
+}
+
+fn rounded(top: Int, bottom: Int) -> Text {
+  hundredths = top * 100 / bottom + if top * 100 % bottom * 2 >= bottom { 1 } else { 0 }
+  "{hundredths / 100}.{(hundredths % 100).zero_pad(2)}"
+}
+
+fn number(top: Int, bottom: Int, is_exact: Bool) -> Text {
+  if not is_exact { return rounded(top, bottom) }
+  common = top.gcd(bottom)
+  if common == bottom { "{top / common}" } else { "{top / common}/{bottom / common}" }
+}
+
+fn chance(top: Int, bottom: Int, is_exact: Bool) -> Text {
+  if is_exact { return number(top, bottom, is_exact) }
+  if top > 0 and top * 20_000 < bottom { return "<0.01%" }
+  if top < bottom and (bottom - top) * 20_000 <= bottom { return ">99.99%" }
+  "{rounded(top * 100, bottom)}%"
+}
+
+fn DrawnQuiz.full_marks(self) -> Int { @exercises.sum(exercise => exercise.full_marks) }
+
+// Tries each hundredth of a point in turn, and takes the first that's a whole number of steps.
+fn DrawnQuiz.pass_mark(self) -> Int? {
+  amounts = @exercises.flat_map(exercise => exercise.amounts)
+  step = [100, 50, 25, 20, 10, 5, 4, 2].first_where(
+    size => amounts.all(amount => amount % size == 0)
+  ) else 1
+
+  total = reaching(@sheets, 0)
+  for mark in 0..=@full_marks() {
+    if mark % step != 0 { continue }
+    if i128(reaching(@sheets, mark)) * @limit.out_of <= i128(total) * @limit.times { return mark }
+  }
+
+  none
+}
+
+// The lines of the report, without their padding.
+pub fn DrawnQuiz.report(self, is_exact: Bool) -> List<Text> {
+  total = reaching(@sheets, 0)
+  out_of = in_points(@full_marks())
+  sum = @sheets.entry_list().sum(entry => entry.key * entry.value)
+  var lines: List<Text> = [
+    "Drawn",
+    "Sensible guesses: {total.with_commas()}",
+    "Average score by guessing: {number(sum, total * 100, is_exact)} of {out_of}",
+    "",
+    "Score Chance This or more",
+  ]
+
+  likeliest = @sheets.values().max() else panic("the answer key is a sheet")
+  for score in @sheets.keys().sorted() {
+    alone = chance(@sheets[score], total, is_exact)
+    or_more = chance(reaching(@sheets, score), total, is_exact)
+    bar = "#".repeat((@sheets[score] * 60 / likeliest + 1) / 2)
+    lines.push("{in_points(score)} {alone} {or_more} {bar}".trim())
+  }
+
+  lines.push("")
+  mark = @pass_mark()
+  passes = chance(reaching(@sheets, mark else @full_marks()), total, is_exact)
+  if mark is some(lowest) {
+    lines.push("Suggested pass mark: {in_points(lowest)} of {out_of}")
+    lines.push(
+      "The chance of guessing that or more is {passes}, and your limit is {@limit.written}."
+    )
+  } else {
+    lines.push("No pass mark meets your limit of {@limit.written}.")
+    lines.push("The chance of guessing even {out_of} of {out_of} is {passes}.")
+  }
+
+  lines.push("")
+  lines.extend(@ranking(is_exact))
+  for index, exercise in @exercises {
+    if exercise.pays_to_tick_all {
+      lines.push("")
+      lines.push("Warning: ticking every sensible option gets full marks in exercise {index + 1}.")
+    }
+  }
+
+  lines
+}
+
+fn perfect_sheets(exercise: Drawn) -> Int {
+  exercise.scores.count(score => score == exercise.full_marks)
+}
+
+fn DrawnQuiz.ranking(self, is_exact: Bool) -> List<Text> {
+  // Fractions this small are equal just when their quotients are.
+  order = List.filled_by(@exercises.size, index => index).sorted_by(index => {
+    exercise = @exercises[index]
+    (
+      -F64(exercise.scores.sum()) / F64(exercise.scores.size * exercise.full_marks),
+      -F64(perfect_sheets(exercise)) / F64(exercise.scores.size),
+      index,
+    )
+  })
+
+  var lines: List<Text> = ["Most guessable first Share Average Full marks Guesses"]
+  for index in order {
+    exercise = @exercises[index]
+    total = exercise.scores.size
+    share = chance(exercise.scores.sum(), total * exercise.full_marks, is_exact)
+    average = number(exercise.scores.sum(), total * 100, is_exact)
+    perfect = chance(perfect_sheets(exercise), total, is_exact)
+    lines.push(
+      "{index + 1}. Part{index + 1} {share} {average} of {in_points(exercise.full_marks)} "
+        + "{perfect} {total.with_commas()}"
+    )
+  }
+
+  lines
+}
