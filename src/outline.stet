@@ -27,7 +27,7 @@ pub data Outline { settings: List<Line>, sections: List<Section> }
 
 pub fn read(text: Str) -> Outline {
   var outline = Outline { settings: [], sections: [] }
-  for index, written in text.trim_prefix("\u{feff}").lines() {
+  for index, written in text.lines().flat_map(line => unicode.split_where(line, is_line_break)) {
     // Words that look the same have to compare equal, however their accents and spaces were typed.
     tidy = unicode.nfc(unicode.words(written).join(" "))
     if tidy.is_empty() or tidy.starts_with("#") { continue }
@@ -42,6 +42,12 @@ pub fn read(text: Str) -> Outline {
   }
 
   outline
+}
+
+// Word processors and old editors end lines with these. If they were taken for spaces, one blank
+// would swallow the next as part of its prompt.
+fn is_line_break(c: Char) -> Bool {
+  c is '\r' | '\u{b}' | '\u{c}' | '\u{85}' | '\u{2028}' | '\u{2029}'
 }
 
 fn read_line(number: Int, text: Str) -> Line {

@@ -44,6 +44,12 @@ test "identical words are interchangeable" {
   expect scores("matching: A; - 1 = Sie; - 2 = sie") == "0:1 2:1"
 }
 
+test "no blank is lost, however its line ends" {
+  end = each("\r\n", "\r", "\u{b}", "\u{c}", "\u{85}", "\u{2028}", "\u{2029}")
+  expect scores("matching: A; - 1 = el{end}- 2 = la; # A comment{end}- 3 = lo") == "0:2 1:3 3:1"
+  expect mistake("matching: A{end}- 1 = el{end}- 2 =") == "line 3: expected `- prompt = answer`"
+}
+
 test "hints shrink the choices, and every hint on a blank applies" {
   bank = "word bank: A; words: rojo | roja | rojos | rojas | azul; - La casa es ___ = roja"
   groups = "group feminine: roja | rojas | azul; group plural: rojos | rojas"
