@@ -22,6 +22,8 @@
 ## Other rules
 - Words are identical if they're spelled the same, however their accents and spaces were typed.
   Capitals and punctuation count, so `El` isn't `el`, and `pan.` isn't `pan`.
+- Zero-width spaces, soft hyphens and direction marks are ignored, since nobody can see them. The
+  zero-width joiner and non-joiner count as spelling.
 - Any line break ends a line, including a lone carriage return and a word processor's soft break.
 - A hint that rules out a right answer is a mistake, so full marks can always be guessed.
 - An unknown key, a setting given twice, an option listed twice in a selection, and an exercise

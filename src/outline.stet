@@ -29,7 +29,8 @@ pub fn read(text: Str) -> Outline {
   var outline = Outline { settings: [], sections: [] }
   for index, written in text.lines().flat_map(line => unicode.split_where(line, is_line_break)) {
     // Words that look the same have to compare equal, however their accents and spaces were typed.
-    tidy = unicode.nfc(unicode.words(written).join(" "))
+    visible = unicode.split_where(written, is_stray_mark).join("")
+    tidy = unicode.nfc(unicode.words(visible).join(" "))
     if tidy.is_empty() or tidy.starts_with("#") { continue }
     line = read_line(index + 1, tidy)
     if Kind.all.first_where(kind => kind.heading == line.key) is some(kind) {
@@ -48,6 +49,15 @@ pub fn read(text: Str) -> Outline {
 // would swallow the next as part of its prompt.
 fn is_line_break(c: Char) -> Bool {
   c is '\r' | '\u{b}' | '\u{c}' | '\u{85}' | '\u{2028}' | '\u{2029}'
+}
+
+// Invisible characters that come along with pasted text. The zero-width joiner and non-joiner
+// aren't among them, since they're part of the spelling in languages such as Persian.
+fn is_stray_mark(c: Char) -> Bool {
+  is_break_hint = c is '\u{ad}' | '\u{200b}' | '\u{2060}' | '\u{feff}'
+  is_direction_mark =
+    c is '\u{61c}' | '\u{200e}' | '\u{200f}' | '\u{202a}'..='\u{202e}' | '\u{2066}'..='\u{2069}'
+  is_break_hint or is_direction_mark
 }
 
 fn read_line(number: Int, text: Str) -> Line {

@@ -44,6 +44,15 @@ test "identical words are interchangeable" {
   expect scores("matching: A; - 1 = Sie; - 2 = sie") == "0:1 2:1"
 }
 
+test "an invisible mark from pasted text doesn't make a different word" {
+  mark = each("\u{ad}", "\u{200b}", "\u{2060}", "\u{feff}", "\u{200f}", "\u{202c}", "\u{2069}")
+  expect scores("matching: A; - 1 = niño; - 2 = {mark} ni{mark}n{mark}\u{303}o{mark}") == "2:1"
+}
+
+test "a zero-width non-joiner is part of a word's spelling" {
+  expect scores("matching: A; - 1 = نامه\u{200c}ای; - 2 = نامهای") == "0:1 2:1"
+}
+
 test "no blank is lost, however its line ends" {
   end = each("\r\n", "\r", "\u{b}", "\u{c}", "\u{85}", "\u{2028}", "\u{2029}")
   expect scores("matching: A; - 1 = el{end}- 2 = la; # A comment{end}- 3 = lo") == "0:2 1:3 3:1"
