@@ -3,6 +3,8 @@ import big { Nat }
 import ./fraction { Fraction, nat }
 import ./points { Points }
 
+part proofs/distribution
+
 // A score's chance is its ways out of the total, so the claim says that the chances add up to one.
 pub type Distribution {
   pub readonly ways: Map<Points, Nat> = Map(),
@@ -12,6 +14,29 @@ pub type Distribution {
 
 pub spec fn Distribution.ways_of(self, score: Points) -> Int {
   if @ways.get(score) is some(count) { count.value() } else { 0 }
+}
+
+// Any score at all, where `every score: Points` would stop at 64 bits.
+pub spec data AnyScore { points: Points }
+
+// `guesses` has one item for each guess, which is its score. This counts each of them once, under
+// that score, and counts nothing else.
+pub spec fn Distribution.describes(self, guesses: [Points]) -> Bool {
+  opaque
+  every score: AnyScore {
+    @ways_of(score.points) == guesses.count(got => got == score.points)
+  }
+}
+
+// The score of each pair of guesses, one from each list.
+pub spec fn pair_up(firsts: [Points], seconds: [Points]) -> List<Points> {
+  firsts.flat_map(first => seconds.map(second => first + second))
+}
+
+// The score of each way to make one guess at every part.
+pub spec fn all_together(parts: [List<Points>]) -> List<Points> {
+  last = parts.last() else return [0]
+  pair_up(all_together(parts[..parts.size - 1]), last)
 }
 
 pub fn Distribution.new() -> Distribution {
@@ -24,8 +49,8 @@ pub fn Distribution.new() -> Distribution {
 pub fn Distribution.add(edit self, score: Points, guesses: Nat) {
   claim @total.value() == (old @total).value() + guesses.value()
   claim @ways_of(score) == (old self).ways_of(score) + guesses.value()
-  claim every other: Points {
-    other == score or @ways_of(other) == (old self).ways_of(other)
+  claim every other: AnyScore {
+    other.points == score or @ways_of(other.points) == (old self).ways_of(other.points)
   }
 
   if guesses.is_zero() { return }
@@ -39,11 +64,20 @@ pub fn Distribution.plus(self, other: Distribution) -> Distribution {
   // No pair of guesses is lost or counted twice.
   claim result.total.value() == @total.value() * other.total.value()
 
+  // Each pair lands on the sum of its two scores.
+  claim every sum: AnyScore {
+    result.ways_of(sum.points) == pairs_making(sum.points, @ways.entry_list(), other)
+  }
+
   var both = Distribution()
   entries = @ways.entry_list()
   for at, entry in entries {
     invariant both.total.value()
       == entries[..at].sum(done => done.value.value()) * other.total.value()
+
+    invariant every sum: AnyScore {
+      both.ways_of(sum.points) == pairs_making(sum.points, entries[..at], other)
+    }
 
     both.add_pairs(entry.key, entry.value, other)
   }
@@ -51,24 +85,83 @@ pub fn Distribution.plus(self, other: Distribution) -> Distribution {
   both
 }
 
+// The ways to get one of the first scores, and the rest of the sum from the second exercise.
+pub spec fn pairs_making(
+  sum: Points,
+  firsts: [MapEntry<Points, Nat>],
+  second: Distribution,
+) -> Int {
+  firsts.sum(first => first.value.value() * second.ways_of(sum - first.key))
+}
+
 // Counts each of these guesses, which get `score`, together with each guess at another exercise.
 fn Distribution.add_pairs(edit self, score: Points, guesses: Nat, other: Distribution) {
   claim @total.value() == (old @total).value() + guesses.value() * other.total.value()
+  claim every sum: AnyScore {
+    @ways_of(sum.points)
+      == (old self).ways_of(sum.points) + guesses.value() * other.ways_of(sum.points - score)
+  }
 
   entries = other.ways.entry_list()
   for at, entry in entries {
     invariant @total.value()
       == (old @total).value() + guesses.value() * entries[..at].sum(done => done.value.value())
 
+    invariant every sum: AnyScore {
+      @ways_of(sum.points)
+        == (old self).ways_of(sum.points)
+          + guesses.value() * listed_ways(entries[..at], sum.points - score)
+    }
+
     @add(score + entry.key, guesses.mul(entry.value))
   }
+
+  prove every sum: AnyScore {
+    listed_ways(entries, sum.points - score) == other.ways_of(sum.points - score)
+  } by {
+    ways_are_listed(other, sum.points - score)
+  }
+}
+
+pub spec data AnyGuesses { by_part: List<List<Points>> }
+
+pub spec fn all_describe(parts: [Distribution], by_part: [List<Points>]) -> Bool {
+  parts.size == by_part.size and every at, part in parts { part.describes(by_part[at]) }
 }
 
 // The scores for doing all of the exercises.
 pub fn combine(parts: [Distribution]) -> Distribution {
+  claim every guesses: AnyGuesses {
+    if all_describe(parts, guesses.by_part) { result.describes(all_together(guesses.by_part)) }
+  }
+
   var whole = Distribution()
   whole.add(0, nat(1))
-  for part in parts { whole = whole.plus(part) }
+  prove whole.describes([0])
+  for at, part in parts {
+    invariant every guesses: AnyGuesses {
+      if all_describe(parts, guesses.by_part) {
+        whole.describes(all_together(guesses.by_part[..at]))
+      }
+    }
+
+    spec before = whole
+    whole = whole.plus(part)
+    prove every guesses: AnyGuesses {
+      if all_describe(parts, guesses.by_part) {
+        whole.describes(all_together(guesses.by_part[..at + 1]))
+      }
+    } by {
+      sums_describe_pairs(
+        before,
+        part,
+        whole,
+        all_together(guesses.by_part[..at]),
+        guesses.by_part[at],
+      )
+    }
+  }
+
   whole
 }
 

@@ -1,0 +1,84 @@
+// Why a distribution can stand in for the list of guesses that it describes.
+part of distribution
+
+import ./sums
+
+spec fn listed_ways(entries: [MapEntry<Points, Nat>], score: Points) -> Int {
+  entries.sum(entry => if entry.key == score { entry.value.value() } else { 0 })
+}
+
+proof fn ways_are_listed(scores: Distribution, score: Points) {
+  claim listed_ways(scores.ways.entry_list(), score) == scores.ways_of(score)
+}
+
+pub proof fn ways_are_guesses(scores: Distribution, guesses: [Points], score: Points) {
+  require scores.describes(guesses)
+  claim scores.ways_of(score) == guesses.count(got => got == score)
+
+  spec named = AnyScore { points: score }
+  prove scores.ways_of(named.points) == guesses.count(got => got == named.points)
+}
+
+// A sum over the guesses can be taken a score at a time.
+proof fn sum_by_score(scores: Distribution, guesses: [Points], f: fn(Points) -> Int) {
+  require scores.describes(guesses)
+  claim scores.ways.entry_list().sum(entry => entry.value.value() * f(entry.key)) == guesses.sum(f)
+
+  entries = scores.ways.entry_list()
+  prove every score in entries.map(entry => entry.key) + guesses {
+    listed_ways(entries, score) == guesses.count(got => got == score)
+  } by {
+    ways_are_listed(scores, score)
+    ways_are_guesses(scores, guesses, score)
+  }
+
+  sums.sum_by_rows(entries, entry => entry.key, entry => entry.value.value(), guesses, f)
+}
+
+proof fn count_pairs(firsts: [Points], seconds: [Points], sum: Points) {
+  claim pair_up(firsts, seconds).count(got => got == sum)
+    == firsts.sum(first => seconds.count(got => got == sum - first))
+}
+
+proof fn sums_describe_pairs(
+  first: Distribution,
+  second: Distribution,
+  both: Distribution,
+  firsts: [Points],
+  seconds: [Points],
+) {
+  require first.describes(firsts), second.describes(seconds)
+  require every sum: AnyScore {
+    both.ways_of(sum.points) == pairs_making(sum.points, first.ways.entry_list(), second)
+  }
+
+  claim both.describes(pair_up(firsts, seconds))
+
+  prove every sum: AnyScore {
+    both.ways_of(sum.points) == pair_up(firsts, seconds).count(got => got == sum.points)
+  } by {
+    count_pairs(firsts, seconds, sum.points)
+    sum_by_score(first, firsts, got => second.ways_of(sum.points - got))
+    prove every one in firsts {
+      second.ways_of(sum.points - one) == seconds.count(got => got == sum.points - one)
+    } by {
+      ways_are_guesses(second, seconds, sum.points - one)
+    }
+
+    sum_same(
+      firsts,
+      got => second.ways_of(sum.points - got),
+      one => seconds.count(got => got == sum.points - one),
+    )
+  }
+}
+
+// So a chance is the number of guesses that reach the mark, out of all of them.
+pub proof fn chances_count_guesses(scores: Distribution, guesses: [Points], mark: Points) {
+  require scores.describes(guesses)
+  claim scores.total.value() == guesses.size
+  claim scores.ways_to_reach(mark) == guesses.count(got => got >= mark)
+
+  sum_by_score(scores, guesses, _ => 1)
+  sum_by_score(scores, guesses, got => if got >= mark { 1 } else { 0 })
+}
