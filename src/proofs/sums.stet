@@ -80,3 +80,18 @@ pub proof fn sum_plus_scaled<T: Exact>(
   require every item in items { both(item) == f(item) + factor * g(item) }
   claim items.sum(both) == items.sum(f) + factor * items.sum(g)
 }
+
+pub proof fn sum_of_pairs<A: Exact, B: Exact, P: Exact>(
+  firsts: [A],
+  seconds: [B],
+  pair: fn(A, B) -> P,
+  f: fn(P) -> Int,
+  subtotal: fn(A) -> Int,
+) {
+  require every first in firsts {
+    subtotal(first) == seconds.sum(second => f(pair(first, second)))
+  }
+
+  claim firsts.flat_map(first => seconds.map(second => pair(first, second))).sum(f)
+    == firsts.sum(subtotal)
+}
