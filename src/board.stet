@@ -1,6 +1,9 @@
 // Blanks to fill from a bank of words. Matching, word banks and ordering all come down to this.
 import big { Nat }
-import ./polynomial { Polynomial }
+import ./polynomial { AnyNumber, AnyNumbers, Polynomial }
+import ./sheets { all_sheets, is_histogram }
+
+part proofs/board
 
 pub type Copies = Int where it >= 1
 
@@ -14,15 +17,59 @@ pub data Board {
   clashes: Set<(Int, Int)> = Set(),  // Pairs of words whose second can't directly follow the first.
 } where blanks.all(blank => blank.fits.size == copies.size)
 
+// Each blank has a word that its hints allow.
+pub spec fn all_fit(blanks: [Blank], sheet: [Int]) -> Bool {
+  sheet.size == blanks.size and every at, blank in blanks { blank.fits.get(sheet[at]) == true }
+}
+
+pub spec fn has_no_clash(clashes: Set<(Int, Int)>, sheet: [Int]) -> Bool {
+  every at in 1..sheet.size { not clashes.has((sheet[at - 1], sheet[at])) }
+}
+
+// No word is on the sheet more often than it's in the bank.
+pub spec fn reuses_nothing(bank: [Int], sheet: [Int]) -> Bool {
+  every word, copies in bank { sheet.count(written => written == word) <= copies }
+}
+
+pub spec fn Board.is_sensible(self, sheet: [Int], permits_reuse: Bool) -> Bool {
+  all_fit(@blanks, sheet)
+    and has_no_clash(@clashes, sheet)
+    and (permits_reuse or reuses_nothing(@copies, sheet))
+}
+
+pub spec fn right_answers(blanks: [Blank], sheet: [Int]) -> Int {
+  claim 0 <= result <= blanks.size
+
+  if blanks.is_empty() or sheet.is_empty() { return 0 }
+  Int(sheet[0] == blanks[0].answer) + right_answers(blanks[1..], sheet[1..])
+}
+
+// For each sensible sheet, how many of its answers are right.
+pub spec fn Board.marked_sheets(self, permits_reuse: Bool) -> List<Int> {
+  claim every right in result { 0 <= right <= @blanks.size }
+
+  all_sheets(@blanks.size, @copies.size)
+    .filter(sheet => @is_sensible(sheet, permits_reuse))
+    .map(sheet => right_answers(@blanks, sheet))
+}
+
 // Counts the sensible guesses with no blanks right, with one right, and so on, if any word may be
 // used any number of times. The blanks are then independent.
 pub fn Board.count_with_reuse(self) -> List<Nat> {
   require @clashes.is_empty()
+  claim is_histogram(result, @marked_sheets(permits_reuse: true))
 
   var counts = Polynomial.of([1])
-  for blank in @blanks {
+  for at, blank in @blanks {
+    invariant every x: AnyNumber {
+      counts.at(x.value) * product_of(@blanks[at..], x.value) == product_of(@blanks, x.value)
+    }
+
     counts = counts.times_linear(blank.fits.count(fits => fits) - 1, 1)
   }
 
+  proof product_enumerates(self, counts)
+  spec sheets = AnyNumbers { values: @marked_sheets(permits_reuse: true) }
+  prove counts.enumerates(sheets.values)
   counts.counts()
 }

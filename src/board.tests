@@ -1,6 +1,6 @@
-import ./boards { DrawnBoard, all_sheets, count_by_right_answers }
+import ./boards { DrawnBoard, fitting_sheets, count_by_right_answers }
 
 test "with reuse, the counts match writing out every sheet" (drawn: DrawnBoard) {
   board = drawn.board()
-  expect board.count_with_reuse() == count_by_right_answers(board, all_sheets(board))
+  expect board.count_with_reuse() == count_by_right_answers(board, fitting_sheets(board))
 }

@@ -23,7 +23,7 @@ pub fn DrawnBoard.board(self) -> Board {
 }
 
 // Every different sheet that has a sensible word in each blank, even if it reuses some.
-pub fn all_sheets(board: Board) -> List<List<Int>> {
+pub fn fitting_sheets(board: Board) -> List<List<Int>> {
   var sheets: List<List<Int>> = [[]]
   for blank in board.blanks {
     var longer = List<List<Int>>()

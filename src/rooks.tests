@@ -1,6 +1,6 @@
 import random
 import ./board { Blank }
-import ./boards { DrawnBoard, Word, all_sheets, count_by_right_answers }
+import ./boards { DrawnBoard, Word, fitting_sheets, count_by_right_answers }
 
 // Blank i has the answer i, and each word is in the bank once.
 fn board_of(blanks: Int, words: Int, fits: fn(Int, Int) -> Bool) -> Board {
@@ -46,7 +46,7 @@ fn stays_within_the_bank(board: Board, sheet: [Int]) -> Bool {
 
 test "the counts match writing out every sheet that reuses nothing" (drawn: DrawnBoard) {
   board = drawn.board()
-  sheets = all_sheets(board).filter(sheet => stays_within_the_bank(board, sheet))
+  sheets = fitting_sheets(board).filter(sheet => stays_within_the_bank(board, sheet))
   expect count(board, most_canceled: each(0, 2, 6)) == count_by_right_answers(board, sheets)
 }
 
@@ -55,7 +55,7 @@ test "the counts leave out sheets whose neighbors clash" (
   pairs: List<(Word, Word)>,
 ) {
   board = Board { ..drawn.board(), clashes: Set.of(pairs.map(((a, b)) => (Int(a), Int(b)))) }
-  sheets = all_sheets(board)
+  sheets = fitting_sheets(board)
     .filter(sheet => stays_within_the_bank(board, sheet) and not has_clash(board, sheet))
   expect count(board, most_canceled: each(0, 2, 6)) == count_by_right_answers(board, sheets)
 }
@@ -95,7 +95,7 @@ fn crowded_board(seed: u64) -> Board {
 
 test "crowded boards match writing out every sheet, however the hints are handled" {
   board = crowded_board(u64(each(0..40)))
-  sheets = all_sheets(board)
+  sheets = fitting_sheets(board)
     .filter(sheet => stays_within_the_bank(board, sheet) and not has_clash(board, sheet))
   expected = count_by_right_answers(board, sheets)
   for most_canceled in 0..8 { expect count(board, most_canceled) == expected }
