@@ -1,4 +1,5 @@
 // Partial-credit rules, which turn a marked answer sheet into a score.
+import big { Nat }
 import ./points { Points }
 
 // What a rule gives or takes. The ceiling keeps a whole quiz's score far from overflowing.
@@ -6,6 +7,23 @@ pub type Amount = Points where 0 <= it <= 1_000_000
 
 // A marked sheet. Only a selection has `missed` answers, which are right options left unticked.
 pub data Tally { right: Size, wrong: Size, missed: Size = 0 }
+
+// A Tally for claims, whose numbers have no limit.
+pub spec data Marks { right: Int, wrong: Int, missed: Int }
+
+pub spec fn Tally.marks(self) -> Marks { Marks { right: @right, wrong: @wrong, missed: @missed } }
+
+// How many sheets these rows count as having these marks.
+pub spec fn counted_as(rows: [(Tally, Nat)], marks: Marks) -> Int {
+  rows.sum(row => if row.0.marks() == marks { row.1.value() } else { 0 })
+}
+
+// The rows count each of the sheets once, under its own marks, and count nothing else.
+pub spec fn tallies(rows: [(Tally, Nat)], sheets: [Marks]) -> Bool {
+  every marks: Marks {
+    counted_as(rows, marks) == sheets.count(sheet => sheet == marks)
+  }
+}
 
 pub data Band { most_mistakes: Size, points: Amount }
 

@@ -1,22 +1,57 @@
 // Multiple selections, in which a student ticks some of the options.
 import big { Nat }
-import ./credit { Tally }
-import ./polynomial { Polynomial }
+import ./credit { Marks, Tally, counted_as, tallies }
+import ./polynomial { AnyNumber, AnyNumbers, Polynomial }
+import ./sheets { all_sheets, is_histogram }
+
+part proofs/selection
 
 // `wrong` leaves out the options that hints rule out. A guess has from `fewest` to `most` ticks.
 pub data Selection { right: Size, wrong: Size, fewest: Size, most: Size }
   where fewest <= right <= most
 
+// For each way to tick some of these options, how many it ticks. A tick is a 1 on the sheet.
+pub spec fn ticks_among(options: Int) -> List<Int> {
+  claim every ticked in result { 0 <= ticked <= max(options, 0) }
+
+  all_sheets(options, 2).map(sheet => sheet.sum())
+}
+
+// The marks of each sensible sheet. Any ticks at the right options go with any at the wrong ones.
+pub spec fn Selection.marked_sheets(self) -> List<Marks> {
+  ticks_among(@right)
+    .flat_map(right => ticks_among(@wrong)
+      .map(wrong => Marks { right, wrong, missed: @right - right }))
+    .filter(marks => @fewest <= marks.right + marks.wrong <= @most)
+}
+
 // Counts the sensible guesses that get each tally.
 pub fn Selection.count(self) -> List<(Tally, Nat)> {
+  claim tallies(result, @marked_sheets())
+
   var counts = List<(Tally, Nat)>()
   wrong_choices = binomials(@wrong)
   for right, right_ways in binomials(@right) {
+    invariant every marks: Marks {
+      counted_as(counts, marks) == if 0 <= marks.right < right { @ways_to_get(marks) } else { 0 }
+    }
+
     for wrong, wrong_ways in wrong_choices {
+      invariant every marks: Marks {
+        is_done = 0 <= marks.right < right or (marks.right == right and 0 <= marks.wrong < wrong)
+        counted_as(counts, marks) == if is_done { @ways_to_get(marks) } else { 0 }
+      }
+
       if @fewest <= right + wrong <= @most {
         counts.push((Tally { right, wrong, missed: @right - right }, right_ways.mul(wrong_ways)))
       }
     }
+  }
+
+  prove every marks: Marks {
+    counted_as(counts, marks) == @marked_sheets().count(sheet => sheet == marks)
+  } by {
+    choices_multiply(self, marks)
   }
 
   counts
@@ -24,7 +59,22 @@ pub fn Selection.count(self) -> List<(Tally, Nat)> {
 
 // The ways to choose none of n things, one of them, and so on.
 fn binomials(n: Size) -> List<Nat> {
+  claim is_histogram(result, ticks_among(n))
+
   var row = Polynomial.of([1])
-  for _ in 0..n { row = row.times_linear(1, 1) }
+  for done in 0..n {
+    invariant every x: AnyNumber { row.at(x.value) == (1 + x.value).power(done) }
+
+    row = row.times_linear(1, 1)
+  }
+
+  spec ticks = AnyNumbers { values: ticks_among(n) }
+  prove every x: AnyNumber {
+    row.at(x.value) == ticks_among(n).sum(ticked => x.value.power(ticked))
+  } by {
+    binomial_theorem(n, x.value)
+  }
+
+  prove row.enumerates(ticks.values)
   row.counts()
 }
