@@ -1,6 +1,8 @@
 // Adds up x to the power of each sheet's right answers, a blank at a time.
 part of board
 
+import ./filling { Bank, Row, fill, worth }
+
 // What writing this word in the blank multiplies a sheet's term by.
 pub spec fn Blank.weight(self, word: Int, x: Int) -> Int {
   if word == @answer { x } else { Int(@fits.get(word) == true) }
@@ -123,4 +125,103 @@ proof fn product_enumerates(board: Board, counts: Polynomial) {
       sheet => term_of(board.blanks, sheet, x.value),
     )
   }
+}
+
+// Without clashes, no blank is another's neighbor.
+pub spec fn Board.row(self, blank: Blank, x: Int) -> Row {
+  Row {
+    weights: range_list(0, @copies.size).map(word => blank.weight(word, x)),
+    is_loose: @clashes.is_empty(),
+  }
+}
+
+pub spec fn Board.rows(self, blanks: [Blank], x: Int) -> List<Row> {
+  blanks.map(blank => @row(blank, x))
+}
+
+pub spec fn Board.full_bank(self) -> Bank {
+  Bank { left: @copies, previous: none, clashes: @clashes }
+}
+
+spec fn can_supply(bank: Bank, sheet: [Int]) -> Bool {
+  reuses_nothing(bank.left, sheet)
+    and has_no_clash(bank.clashes, sheet)
+    and (sheet.is_empty() or not bank.bars(sheet[0]))
+}
+
+proof fn supply_first_word(bank: Bank, row: Row, word: Int, rest: [Int]) {
+  require 0 <= word < bank.left.size, row.is_loose == bank.clashes.is_empty()
+  claim can_supply(bank, [word] + rest)
+    == (bank.left[word] > 0 and not bank.bars(word) and can_supply(bank.after(row, word), rest))
+
+  sheet = [word] + rest
+  after = bank.after(row, word)
+  prove every other in 0..bank.left.size {
+    sheet.count(written => written == other)
+      == Int(word == other) + rest.count(written => written == other)
+  }
+
+  prove if reuses_nothing(bank.left, sheet) {
+    bank.left[word] > 0 and reuses_nothing(after.left, rest)
+  }
+
+  prove if reuses_nothing(after.left, rest) { reuses_nothing(bank.left, sheet) }
+  prove every at in 0..rest.size { rest[at] == sheet[at + 1] }
+  prove has_no_clash(bank.clashes, sheet)
+    == (has_no_clash(bank.clashes, rest) and (rest.is_empty() or not after.bars(rest[0])))
+}
+
+proof fn worth_is_term(board: Board, blanks: [Blank], bank: Bank, sheet: [Int], x: Int) {
+  require identical(bank.clashes, board.clashes), bank.left.size == board.copies.size
+  require sheets.is_sheet(sheet, blanks.size, bank.left.size),
+    every copies in bank.left { copies >= 0 }
+  decreases blanks.size
+  claim worth(board.rows(blanks, x), bank, sheet)
+    == if can_supply(bank, sheet) { term_of(blanks, sheet, x) } else { 0 }
+
+  if blanks.size > 0 {
+    row = board.row(blanks[0], x)
+    word = sheet[0]
+    prove sheet == [word] + sheet[1..]
+    prove board.rows(blanks, x)[0] == row
+      and board.rows(blanks, x)[1..] == board.rows(blanks[1..], x)
+    prove bank.offer(row, word)
+      == if bank.left[word] > 0 and not bank.bars(word) { blanks[0].weight(word, x) } else { 0 }
+    split_first_blank(blanks, word, sheet[1..], x)
+    supply_first_word(bank, row, word, sheet[1..])
+    if bank.left[word] > 0 {
+      worth_is_term(board, blanks[1..], bank.after(row, word), sheet[1..], x)
+    }
+  }
+}
+
+// Filling a board's rows adds up its sensible sheets that reuse nothing.
+pub proof fn filling_counts_sheets(board: Board, x: Int) {
+  claim fill(board.rows(board.blanks, x), board.full_bank())
+    == board.marked_sheets(permits_reuse: false).sum(right => x.power(right))
+
+  rows = board.rows(board.blanks, x)
+  listed = all_sheets(board.blanks.size, board.copies.size)
+  unfold fill(rows, board.full_bank())
+  sum_marked_sheets(board, false, x)
+  prove every sheet in listed {
+    worth(rows, board.full_bank(), sheet)
+      == if board.is_sensible(sheet, false) {
+        x.power(right_answers(board.blanks, sheet))
+      } else {
+        0
+      }
+  } by {
+    worth_is_term(board, board.blanks, board.full_bank(), sheet, x)
+  }
+
+  sum_same(
+    listed,
+    sheet => worth(rows, board.full_bank(), sheet),
+    sheet => if board.is_sensible(sheet, false) {
+      x.power(right_answers(board.blanks, sheet))
+    } else {
+      0
+    },
+  )
 }
