@@ -15,7 +15,9 @@
 // those words fit after all, and cancel the guesses that use them with rooks that count as -1.
 import big { Nat }
 import ./board { Blank, Board }
-import ./polynomial { Polynomial }
+import ./polynomial { AnyNumber, Polynomial }
+
+part proofs/rook_turns
 
 // A blank that rules out at most this many words cancels them. This only affects the speed.
 const usual_most_canceled = 3
@@ -58,17 +60,40 @@ pub fn count(board: Board, most_canceled: Int = usual_most_canceled) -> List<Nat
 }
 
 fn Plan.rook_polynomial(self) -> Polynomial {
+  claim every x: AnyNumber { result.at(x.value) == @future(0, @start(), x.value) }
+
   unused = List.filled(@groups.size, 0)
+  prove @position(State { used: unused, rooks: unused }) == @start()
   var states = Map<State, Polynomial>()
   states[State { used: unused, rooks: unused }] = Polynomial.of([1])
   for now in 0..@turns.size {
+    invariant every x: AnyNumber {
+      @total(now, states.entry_list(), x.value) == @future(0, @start(), x.value)
+    }
+
     var next = Map<State, Polynomial>()
-    for state, ways in states { @take_turn(now, state, ways, edit next) }
+    for state, ways in states {
+      invariant every x: AnyNumber {
+        @unsettled_total(now, next.entry_list(), x.value) + @total(now, _rest.entry_list(), x.value)
+          == @total(now, states.entry_list(), x.value)
+      }
+
+      @take_turn(now, state, ways, edit next)
+    }
+
     states = @settle(now, states: next)
   }
 
   var total = Polynomial {}
-  for _, ways in states { total.add(ways) }
+  for _, ways in states {
+    invariant every x: AnyNumber {
+      total.at(x.value) + @total(@turns.size, _rest.entry_list(), x.value)
+        == @future(0, @start(), x.value)
+    }
+
+    total.add(ways)
+  }
+
   total
 }
 
@@ -80,8 +105,23 @@ fn Plan.take_turn(
   ways: Polynomial,
   edit next: Map<State, Polynomial>,
 ) {
+  claim every x: AnyNumber {
+    @unsettled_total(now, next.entry_list(), x.value)
+      == @unsettled_total(now, (old next).entry_list(), x.value)
+        + ways.at(x.value) * @future(now, @position(state), x.value)
+  }
+
   turn = @turns[now]
-  for at in turn.fitting_groups {
+  spec position = @position(state)
+  for done, at in turn.fitting_groups {
+    invariant every x: AnyNumber {
+      @unsettled_total(now, next.entry_list(), x.value)
+        == @unsettled_total(now, (old next).entry_list(), x.value)
+          + ways.at(x.value) * turn.fitting_groups[..done].sum(
+            tried => @by_group(now, position, tried, x.value)
+          )
+    }
+
     group = @groups[at]
     if state.used[at] == group.capacity or state.barred.has(at) { continue }
     var after = copy state
@@ -93,22 +133,62 @@ fn Plan.take_turn(
     // from. `settle` counts those choices later.
     is_open = now <= group.last_rook
     choices = if is_open { 1 } else { group.choices(state.used[at]) }
-    next.get_or_insert(after, Polynomial {}).add(ways, choices)
+    prove @position(after) == @moved(now, position, at)
+    spec before = next
+    add_ways(edit next, after, ways, choices)
+    for placed, square in turn.squares {
+      invariant every x: AnyNumber {
+        @unsettled_total(now, next.entry_list(), x.value)
+          == @unsettled_total(now, before.entry_list(), x.value) + ways.at(x.value) * (
+            choices * @settled(now, 0, @moved(now, position, at), x.value)
+              + turn.squares[..placed].sum(tried => @by_square(now, position, at, tried, x.value))
+          )
+      }
 
-    for square in turn.squares {
       if square.group != at or state.taken.has(square.word) { continue }
       var with_rook = copy after
       if is_open {
         with_rook.place_rook(square, has_later_square: now < @last_square[square.word])
       }
 
-      edit sum = next.get_or_insert(with_rook, Polynomial {})
-      if square.is_right { sum.add(ways, power: 1) } else { sum.add(ways, -1) }
+      prove every word in 0..@last_square.size {
+        with_rook.taken.has(word)
+          == ((state.taken.has(word) or (is_open and word == square.word))
+            and now < @last_square[word])
+      }
+
+      prove @position(with_rook) == @rooked(now, position, square)
+      (factor, power) = if square.is_right { (1, 1) } else { (-1, 0) }
+      prove every x: AnyNumber {
+        factor * x.value.power(power) * @settled(now, 0, @position(with_rook), x.value)
+          == @by_square(now, position, at, square, x.value)
+      }
+
+      add_ways(edit next, with_rook, ways, factor, power)
     }
   }
 }
 
+// Adds `ways` times `factor` times x to the `power` to the state's polynomial.
+fn add_ways(
+  edit states: Map<State, Polynomial>,
+  state: State,
+  ways: Polynomial,
+  factor: Int = 1,
+  power: Size = 0,
+) {
+  claim was_added((old states).entry_list(), states.entry_list(), state, ways, factor, power)
+
+  states.get_or_insert(state, Polynomial {}).add(ways, factor, power)
+}
+
 fn State.place_rook(edit self, square: Square, has_later_square: Bool) {
+  claim @used == old @used and @barred == old @barred
+  claim @rooks == with_item(old @rooks, square.group, item(old @rooks, square.group) + 1)
+  claim every word: Int {
+    @taken.has(word) == ((old @taken).has(word) or (has_later_square and word == square.word))
+  }
+
   @rooks[square.group] += 1
   if has_later_square {
     @taken.push(square.word)
@@ -119,23 +199,70 @@ fn State.place_rook(edit self, square: Square, has_later_square: Bool) {
 // Counts the choices that were put off in groups that have had their last rook, and forgets what no
 // later turn needs, so that states merge.
 fn Plan.settle(self, now: Int, take states: Map<State, Polynomial>) -> Map<State, Polynomial> {
-  if not @groups.any(group => now == group.last_rook or now == group.last_use) { return states }
-  var merged = Map<State, Polynomial>()
-  for before, counted in states {
-    var state = copy before, ways = copy counted
-    for at, group in @groups {
-      if now == group.last_rook {
-        for used in state.rooks[at]..state.used[at] { ways.scale(group.choices(used)) }
-        state.rooks[at] = 0
-      }
+  proved require now < @turns.size
+  claim every x: AnyNumber {
+    @total(now + 1, result.entry_list(), x.value)
+      == @unsettled_total(now, (old states).entry_list(), x.value)
+  }
 
-      if now == group.last_use { state.used[at] = 0 }
+  if not @groups.any(group => now == group.last_rook or now == group.last_use) {
+    prove every x: AnyNumber {
+      @total(now + 1, states.entry_list(), x.value)
+        == @unsettled_total(now, states.entry_list(), x.value)
+    } by {
+      nothing_to_settle(self, now, states.entry_list(), x.value)
     }
 
-    merged.get_or_insert(state, Polynomial {}).add(ways)
+    return states
+  }
+
+  var merged = Map<State, Polynomial>()
+  for before, counted in states {
+    invariant every x: AnyNumber {
+      @total(now + 1, merged.entry_list(), x.value)
+          + @unsettled_total(now, _rest.entry_list(), x.value)
+        == @unsettled_total(now, states.entry_list(), x.value)
+    }
+
+    var state = copy before, ways = copy counted
+    @settle_one(now, edit state, edit ways)
+    add_ways(edit merged, state, ways)
   }
 
   merged
+}
+
+fn Plan.settle_one(self, now: Int, edit state: State, edit ways: Polynomial) {
+  proved require now < @turns.size
+  claim every x: AnyNumber {
+    ways.at(x.value) * @future(now + 1, @position(state), x.value)
+      == (old ways).at(x.value) * @settled(now, 0, @position(old state), x.value)
+  }
+
+  for at, group in @groups {
+    invariant every x: AnyNumber {
+      ways.at(x.value) * @settled(now, at, @position(state), x.value)
+        == (old ways).at(x.value) * @settled(now, 0, @position(old state), x.value)
+    }
+
+    spec position = @position(state)
+    spec before = ways
+    if now == group.last_rook {
+      for used in state.rooks[at]..state.used[at] {
+        invariant every x: AnyNumber {
+          ways.at(x.value) * group.arrangements(used, state.used[at])
+            == before.at(x.value) * group.arrangements(state.rooks[at], state.used[at])
+        }
+
+        ways.scale(group.choices(used))
+      }
+
+      state.rooks[at] = 0
+    }
+
+    if now == group.last_use { state.used[at] = 0 }
+    prove @position(state) == position.forget(now, at, group)
+  }
 }
 
 // How many different words the group offers once `used` have gone. Copies are a single choice.
