@@ -15,9 +15,10 @@
 // those words fit after all, and cancel the guesses that use them with rooks that count as -1.
 import big { Nat }
 import ./board { Blank, Board }
-import ./polynomial { AnyNumber, Polynomial }
+import ./polynomial { AnyNumber, AnyNumbers, Polynomial }
+import ./sheets { is_histogram }
 
-part proofs/rook_turns
+part proofs/rook_meaning, proofs/rook_plan, proofs/rook_turns
 
 // A blank that rules out at most this many words cancels them. This only affects the speed.
 const usual_most_canceled = 3
@@ -35,7 +36,7 @@ type Group {
 type Square { word: Int, group: Int, is_right: Bool }
 
 // A blank, in terms of groups.
-type Turn { fitting_groups: List<Int>, answer_group: Int, squares: List<Square> }
+type Turn { blank: Blank, fitting_groups: List<Int>, answer_group: Int, squares: List<Square> }
 
 type Plan {
   groups: List<Group>,
@@ -52,7 +53,21 @@ type State {
 
 // Counts the sensible guesses with no blanks right, with one right, and so on.
 pub fn count(board: Board, most_canceled: Int = usual_most_canceled) -> List<Nat> {
-  var counts = Plan(board, most_canceled).rook_polynomial().at_x_minus_one().counts()
+  claim is_histogram(result, board.marked_sheets(permits_reuse: false))
+
+  plan = Plan(board, most_canceled)
+  by_right_answers = plan.rook_polynomial().at_x_minus_one()
+  spec marked = AnyNumbers { values: board.marked_sheets(permits_reuse: false) }
+  prove every x: AnyNumber {
+    by_right_answers.at(x.value) == marked.values.sum(right => x.value.power(right))
+  } by {
+    spec less = AnyNumber { value: x.value - 1 }
+    prove by_right_answers.at(x.value) == plan.future(0, plan.start(), less.value)
+    plan_counts_sheets(plan, board, x.value)
+  }
+
+  prove by_right_answers.enumerates(marked.values)
+  var counts = by_right_answers.counts()
 
   // Clashes may leave no way to get them all right.
   counts.grow_to(board.blanks.size + 1, Nat.zero())
@@ -271,6 +286,8 @@ fn Group.choices(self, used: Int) -> Int {
 }
 
 fn Plan.new(board: Board, most_canceled: Int) -> Plan {
+  claim result.is_sound(board) and result.has_blanks_of(board)
+
   var groups = find_groups(board, most_canceled)
   var turns = board.blanks.map(blank => Turn(blank, groups))
 
@@ -331,7 +348,7 @@ fn Turn.new(blank: Blank, groups: [Group]) -> Turn {
   }
 
   answer = squares.first_where(square => square.is_right) else panic("a right answer always fits")
-  Turn { fitting_groups, answer_group: answer.group, squares }
+  Turn { blank, fitting_groups, answer_group: answer.group, squares }
 }
 
 // What words have to share to be in one group.

@@ -95,3 +95,45 @@ pub proof fn sum_of_pairs<A: Exact, B: Exact, P: Exact>(
   claim firsts.flat_map(first => seconds.map(second => pair(first, second))).sum(f)
     == firsts.sum(subtotal)
 }
+
+// A sum over some different numbers is a sum over their range that skips the rest.
+pub proof fn sum_over_some(numbers: [Int], end: Int, f: fn(Int) -> Int, or_zero: fn(Int) -> Int) {
+  require are_different_below(numbers, end)
+  require every number in 0..end {
+    or_zero(number) == if numbers.has(number) { f(number) } else { 0 }
+  }
+
+  claim range_list(0, end).sum(or_zero) == numbers.sum(f)
+
+  all = range_list(0, end)
+  prove every number in numbers {
+    f(number) == all.sum(other => if other == number { f(number) } else { 0 })
+  } by {
+    sum_differs_at(all, number, other => if other == number { f(number) } else { 0 }, _ => 0)
+  }
+
+  prove every other in all {
+    or_zero(other) == numbers.sum(number => if other == number { f(number) } else { 0 })
+  } by {
+    sum_scaled(
+      numbers,
+      f(other),
+      number => Int(number == other),
+      number => if other == number { f(number) } else { 0 },
+    )
+  }
+
+  sum_by_rows_or_columns(
+    numbers,
+    all,
+    (number, other) => if other == number { f(number) } else { 0 },
+    f,
+    or_zero,
+  )
+}
+
+pub spec fn are_different_below(numbers: [Int], end: Int) -> Bool {
+  every number in numbers {
+    0 <= number < end and numbers.count(other => other == number) == 1
+  }
+}
