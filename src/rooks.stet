@@ -294,21 +294,63 @@ fn Plan.new(board: Board, most_canceled: Int) -> Plan {
   // Without clashes, any order gives the same counts.
   if board.clashes.is_empty() { turns = in_quick_order(turns, board.copies.size) }
 
-  var last_square = List.filled(board.copies.size, -1)
+  spec found = groups
+  prove every turn in turns { turn.is_sound(found) }
+  last_square = note_last_turns(turns, board.copies.size, edit groups)
+  proof plan_is_sound(Plan { groups, turns, last_square }, found, board)
+  Plan { groups, turns, last_square }
+}
+
+// Sets each group's last use and last rook, and returns the last turn with a square for each word.
+fn note_last_turns(turns: [Turn], words: Int, edit groups: [Group]) -> List<Int> {
+  proved require every group in groups { group.last_use == -1 and group.last_rook == -1 }
+  proved require every turn in turns {
+    every square in turn.squares { turn.fitting_groups.has(square.group) }
+  }
+
+  claim result.size == words and only_last_turns_differ(groups, old groups)
+  claim every group in groups { group.ends_in_time(turns.size) }
+  claim every now, turn in turns { turn.is_remembered(now, groups, result) }
+
+  var last_square = List.filled(words, -1)
   for now, turn in turns {
-    for at in turn.fitting_groups { groups[at].last_use = now }
-    for square in turn.squares {
+    invariant last_square.size == words and only_last_turns_differ(groups, old groups)
+    invariant every group in groups { group.ends_in_time(now) }
+    invariant every then in 0..now { turns[then].is_remembered(then, groups, last_square) }
+
+    for done, at in turn.fitting_groups {
+      invariant only_last_turns_differ(groups, old groups)
+      invariant every group in groups { group.ends_in_time(now + 1) }
+      invariant every then in 0..now { turns[then].is_remembered(then, groups, last_square) }
+      invariant every noted in turn.fitting_groups[..done] {
+        now <= group_at(groups, noted).last_use
+      }
+
+      groups[at].last_use = now
+    }
+
+    for done, square in turn.squares {
+      invariant last_square.size == words and only_last_turns_differ(groups, old groups)
+      invariant every group in groups { group.ends_in_time(now + 1) }
+      invariant every then in 0..now { turns[then].is_remembered(then, groups, last_square) }
+      invariant every noted in turn.fitting_groups { now <= group_at(groups, noted).last_use }
+      invariant every noted in turn.squares[..done] {
+        noted.is_remembered(now, groups, last_square)
+      }
+
       last_square[square.word] = now
       if groups[square.group].words.size > 1 { groups[square.group].last_rook = now }
     }
   }
 
-  Plan { groups, turns, last_square }
+  last_square
 }
 
 // Keeps the states few. It finishes one group's answers before the next one's, and among those it
 // prefers the turn that leaves the fewest words with squares both behind and ahead.
 fn in_quick_order(take waiting: List<Turn>, words: Int) -> List<Turn> {
+  claim is_permutation(result, old waiting)
+
   var ahead = List.filled(words, 0), is_started = List.filled(words, false)
   for turn in waiting {
     for square in turn.squares { ahead[square.word] += 1 }
@@ -316,6 +358,8 @@ fn in_quick_order(take waiting: List<Turn>, words: Int) -> List<Turn> {
 
   var ordered = List<Turn>()
   while not waiting.is_empty() {
+    invariant is_permutation(ordered + waiting, old waiting)
+
     best = waiting.find_min_by(
       turn => (
         turn.answer_group,
@@ -337,14 +381,29 @@ fn in_quick_order(take waiting: List<Turn>, words: Int) -> List<Turn> {
 
 // A group fits if any of its words does, and the blank cancels the others.
 fn Turn.new(blank: Blank, groups: [Group]) -> Turn {
+  proved require every group in groups { has_no_repeats(group.words) }
+  claim result.blank == blank and result.is_sound(groups)
+
   var fitting_groups = List<Int>(), squares = List<Square>()
   for at, group in groups {
-    if not group.words.any(word => blank.fits[word]) { continue }
+    invariant describes_blank(blank, groups[..at], fitting_groups, squares)
+
+    if not group.words.any(word => blank.fits[word]) {
+      proof skip_group(blank, groups[..at + 1], fitting_groups, squares)
+      continue
+    }
+
+    spec earlier_groups = fitting_groups
+    spec earlier_squares = squares
     fitting_groups.push(at)
-    for word in group.words {
+    for done, word in group.words {
+      invariant squares == earlier_squares + squares_for(blank, at, group.words[..done])
+
       is_right = word == blank.answer
       if is_right or not blank.fits[word] { squares.push(Square { word, group: at, is_right }) }
     }
+
+    proof add_group(blank, groups[..at + 1], earlier_groups, earlier_squares)
   }
 
   answer = squares.first_where(square => square.is_right) else panic("a right answer always fits")
@@ -355,9 +414,27 @@ fn Turn.new(blank: Blank, groups: [Group]) -> Turn {
 type Likeness { fits: List<Bool>, clashes: List<(Bool, Bool)>, repeated_word: Int? }
 
 fn find_groups(board: Board, most_canceled: Int) -> List<Group> {
+  claim are_sound(result, board) and know_clashes(result, board)
+  claim every group in result { group.last_use == -1 and group.last_rook == -1 }
+
+  // This brings together groups that compete for the same blanks, so that fewer are in use at once.
+  entries =
+    group_by_likeness(board, most_canceled).entry_list().sorted_by(entry => entry.key.fits[..])
+  var groups = entries.map(entry => entry.value)
+  prove every group in groups { group.is_fresh(board) }
+  prove are_sound(groups, board)
+  note_clashes(board, edit groups)
+  groups
+}
+
+fn group_by_likeness(board: Board, most_canceled: Int) -> Map<Likeness, Group> {
+  claim sorts_words(result, board, board.copies.size)
+
   splitting = board.blanks.filter(blank => blank.fits.count(fits => not fits) > most_canceled)
   var by_likeness = Map<Likeness, Group>()
   for word, copies in board.copies {
+    invariant sorts_words(by_likeness, board, word)
+
     likeness = Likeness {
       fits: splitting.map(blank => blank.fits[word]),
       clashes: List.filled_by(
@@ -367,22 +444,44 @@ fn find_groups(board: Board, most_canceled: Int) -> List<Group> {
       repeated_word: if copies > 1 { word } else { none },
     }
 
+    prove likeness.suits(word, board)
+    spec before = by_likeness
+    spec key = likeness
     edit group = by_likeness.get_or_insert(likeness, Group { words: [], capacity: 0 })
     group.words.push(word)
     group.capacity += copies
+    proof sort_one_more(before, by_likeness, key, board, word)
   }
 
-  // This brings together groups that compete for the same blanks, so that fewer are in use at once.
-  var groups =
-    by_likeness.entry_list().sorted_by(entry => entry.key.fits[..]).map(entry => entry.value)
+  by_likeness
+}
 
-  // A group's words all have the same clashes, so its first can speak for the rest.
+// A group's words all have the same clashes, so its first can speak for the rest.
+fn note_clashes(board: Board, edit groups: [Group]) {
+  proved require are_sound(groups, board), every group in groups { group.is_fresh(board) }
+  claim are_sound(groups, board) and know_clashes(groups, board)
+  claim every group in groups { group.last_use == -1 and group.last_rook == -1 }
+
   firsts = groups.map(group => group.words[0])
-  for edit group in groups {
+  for done, edit group in groups {
+    invariant every at in 0..groups.size {
+      groups[at] == Group { ..(old groups)[at], not_before: groups[at].not_before }
+    }
+
+    invariant every at in 0..done {
+      follows_firsts(groups[at].not_before, firsts[at], firsts, board)
+    }
+
+    invariant every at in done..groups.size { groups[at].not_before.is_empty() }
+
+    spec plain = group
     for at, first in firsts {
+      invariant group == Group { ..plain, not_before: group.not_before }
+      invariant follows_firsts(group.not_before, firsts[done], firsts[..at], board)
+
       if board.clashes.has((group.words[0], first)) { group.not_before.push(at) }
     }
   }
 
-  groups
+  proof firsts_speak_for_all(old groups, groups, firsts, board)
 }

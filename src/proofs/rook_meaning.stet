@@ -360,7 +360,7 @@ proof fn settling_counts_ways(scene: Scene, now: Int, at: Int, position: Positio
 proof fn turn_is_sound(scene: Scene, now: Int) {
   require scene.is_sound(), 0 <= now < scene.plan.turns.size
   claim scene.plan.turns[now].is_sound(scene.plan.groups),
-    scene.plan.remembers(now, scene.plan.turns[now])
+    scene.plan.turns[now].is_remembered(now, scene.plan.groups, scene.plan.last_square)
 
   unfold scene.plan.is_sound(scene.board)
 }
@@ -481,7 +481,8 @@ proof fn square_counts_ways(
   group_is_sound(scene, at)
   group_matches(scene, now, scene.plan.groups.size, position, deal, at)
   prove scene.plan.group(at).words.has(square.word) by {
-    unfold scene.plan.turns[now].is_sound(scene.plan.groups)
+    turn = scene.plan.turns[now]
+    unfold describes_blank(turn.blank, scene.plan.groups, turn.fitting_groups, turn.squares)
   }
 
   prove position.has_taken(square.word) == (item(deal.bank.left, square.word) <= 0)
@@ -564,12 +565,12 @@ proof fn squares_make_weights(scene: Scene, now: Int, at: Int, f: fn(Int) -> Int
   x = scene.x
   turn_is_sound(scene, now)
   group_is_sound(scene, at)
-  unfold turn.is_sound(scene.plan.groups)
+  unfold describes_blank(turn.blank, scene.plan.groups, turn.fitting_groups, turn.squares)
   prove every word in words {
     (turn.blank.weight(word, 1 + x) - 1) * f(word)
       == turn.squares.sum(square => square.weight_on(at, word, x) * f(word))
   } by {
-    prove turn.covers(at, word)
+    prove covers(turn.blank, turn.fitting_groups, turn.squares, at, word)
     sum_square_weights(turn.squares, at, word, x)
     sum_scaled(
       turn.squares,
@@ -614,8 +615,7 @@ spec fn Square.weight_on(self, at: Int, word: Int, x: Int) -> Int {
 
 proof fn sum_square_weights(squares: [Square], at: Int, word: Int, x: Int) {
   claim squares.sum(square => square.weight_on(at, word, x))
-    == x * squares.count(square => square.word == word and square.group == at and square.is_right)
-      - squares.count(square => square.word == word and square.group == at and not square.is_right)
+    == x * squares_on(squares, at, word, true) - squares_on(squares, at, word, false)
 }
 
 // The part of the count in which this turn's blank has the word.
@@ -674,7 +674,10 @@ proof fn group_counts_ways(scene: Scene, now: Int, at: Int, position: Position, 
       or item(position.used, at) == group.capacity {
     prove every word in group.words { scene.share(now, word, deal) == 0 } by {
       share_of_word(scene, now, at, word, deal)
-      prove turn.covers(at, word) by { unfold turn.is_sound(scene.plan.groups) }
+      prove covers(turn.blank, turn.fitting_groups, turn.squares, at, word) by {
+        unfold describes_blank(turn.blank, scene.plan.groups, turn.fitting_groups, turn.squares)
+      }
+
       if turn.fitting_groups.has(at)
           and not position.barred.has(at)
           and item(deal.bank.left, word) > 0 {
@@ -796,7 +799,7 @@ proof fn future_counts_ways(scene: Scene, now: Int, position: Position, deal: De
     }
 
     turn_is_sound(scene, now)
-    unfold turn.is_sound(plan.groups)
+    unfold describes_blank(turn.blank, plan.groups, turn.fitting_groups, turn.squares)
     sums.sum_over_some(
       turn.fitting_groups,
       plan.groups.size,

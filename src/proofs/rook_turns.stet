@@ -29,7 +29,7 @@ spec fn Plan.start(self) -> Position {
   }
 }
 
-spec fn Plan.group(self, at: Int) -> Group { @groups.get(at) else Group { words: [], capacity: 0 } }
+spec fn Plan.group(self, at: Int) -> Group { group_at(@groups, at) }
 
 // After the group has filled this turn's blank.
 spec fn Plan.moved(self, now: Int, position: Position, at: Int) -> Position {
