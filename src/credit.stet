@@ -31,7 +31,21 @@ pub type Credit =
   | per_answer(reward: Amount, penalty: Amount)
   | by_mistakes(List<Band>)  // A sheet gets the best band that it qualifies for, or else nothing.
 
+// What the rule gives a sheet with these marks.
+pub spec fn Credit.points_for(self, marks: Marks) -> Points {
+  match self {
+    :per_answer(reward, penalty) => max(reward * marks.right - penalty * marks.wrong, 0)
+    :by_mistakes(bands) => bands
+        .filter(band => marks.wrong + marks.missed <= band.most_mistakes)
+        .map(band => band.points)
+        .max()
+      else 0
+  }
+}
+
 pub fn Credit.score(self, tally: Tally) -> Points {
+  claim result == @points_for(tally.marks())
+
   // An exercise never takes points away from the rest of the quiz.
   claim result >= 0
 
@@ -51,6 +65,14 @@ pub proof fn no_sheet_beats_full_marks(credit: Credit, tally: Tally, answers: Si
   claim credit.score(tally) <= credit.full_marks(answers)
 }
 
+// The same, for the sheets that claims write out.
+pub proof fn points_are_in_range(credit: Credit, marks: Marks, answers: Int) {
+  require marks.right <= answers, marks.wrong >= 0, marks.missed >= 0
+  claim 0
+    <= credit.points_for(marks)
+    <= credit.points_for(Marks { right: answers, wrong: 0, missed: 0 })
+}
+
 fn best_band(bands: [Band], mistakes: Int) -> Points {
   claim result >= 0
   claim every band in bands {
@@ -68,15 +90,88 @@ fn best_band(bands: [Band], mistakes: Int) -> Points {
   best
 }
 
+// This many hundredths go evenly into each of the rule's amounts.
+pub spec fn Credit.goes_by(self, hundredths: Int) -> Bool {
+  hundredths > 0 and match self {
+    :per_answer(reward, penalty) =>
+      reward.units % hundredths == 0 and penalty.units % hundredths == 0
+    :by_mistakes(bands) => every band in bands { band.points.units % hundredths == 0 }
+  }
+}
+
+pub spec fn is_step(hundredths: Int, rules: [Credit]) -> Bool {
+  hundredths > 0 and 100 % hundredths == 0 and every rule in rules { rule.goes_by(hundredths) }
+}
+
+pub proof fn points_are_whole_steps(credit: Credit, marks: Marks, hundredths: Int) {
+  require credit.goes_by(hundredths)
+  claim credit.points_for(marks).units % hundredths == 0
+}
+
 // The largest step that goes evenly into one point and into every score that these rules can give.
 pub fn common_step(rules: [Credit]) -> Points {
+  claim is_step(result.units, rules)
+  claim every other in 1..=100 {
+    if is_step(other, rules) { result.units % other == 0 }
+  }
+
   var hundredths = 100
-  for rule in rules {
-    match rule {
-      :per_answer(reward, penalty) => hundredths = hundredths.gcd(reward.units).gcd(penalty.units)
-      :by_mistakes(bands) => for band in bands { hundredths = hundredths.gcd(band.points.units) }
+  for at, rule in rules {
+    invariant is_step(hundredths, rules[..at])
+    invariant every other in 1..=100 {
+      if is_step(other, rules) { hundredths % other == 0 }
     }
+
+    spec before = hundredths
+    hundredths = rule.largest_step_in(hundredths)
+    prove every earlier in rules[..at] { earlier.goes_by(hundredths) } by {
+      smaller_step_fits(earlier, before, hundredths)
+    }
+
+    proof divides_in_turn(100, before, hundredths)
   }
 
   Points.units(hundredths)
+}
+
+// The most hundredths that go evenly into `whole` and into each of the rule's amounts.
+fn Credit.largest_step_in(self, whole: Int) -> Int {
+  proved require whole > 0
+  claim @goes_by(result) and whole % result == 0
+  claim every other in 1..=100 {
+    if @goes_by(other) and whole % other == 0 { result % other == 0 }
+  }
+
+  amounts: List<Amount> = match self {
+    :per_answer(reward, penalty) => [reward, penalty]
+    :by_mistakes(bands) => bands.map(band => band.points)
+  }
+
+  var step = whole
+  for at, amount in amounts {
+    invariant step > 0 and whole % step == 0
+    invariant every done in amounts[..at] { done.units % step == 0 }
+    invariant every other in 1..=100 {
+      if @goes_by(other) and whole % other == 0 { step % other == 0 }
+    }
+
+    spec before = step
+    step = step.gcd(amount.units)
+    proof divides_in_turn(whole, before, step)
+    prove every done in amounts[..at] { done.units % step == 0 } by {
+      divides_in_turn(done.units, before, step)
+    }
+  }
+
+  step
+}
+
+proof fn divides_in_turn(number: Int, factor: Int, smaller: Int) {
+  require factor > 0, smaller > 0, number % factor == 0, factor % smaller == 0
+  claim number % smaller == 0
+}
+
+proof fn smaller_step_fits(credit: Credit, step: Int, smaller: Int) {
+  require credit.goes_by(step), smaller > 0, step % smaller == 0
+  claim credit.goes_by(smaller)
 }

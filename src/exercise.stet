@@ -1,16 +1,51 @@
 // An exercise: what a student has to do, and how it's scored.
 import big { Nat }
 import ./board { Board }
-import ./credit { Credit, Tally }
-import ./distribution { Distribution }
+import ./credit { Credit, Marks, Tally, counted_as, tallies }
+import ./distribution { AnyScore, Distribution }
 import ./points { Points }
 import ./rooks
 import ./selection { Selection }
+import ./sheets { is_histogram }
+
+part proofs/exercise
 
 pub type Task = each_word_once(Board) | with_reuse(Board) | selection(Selection)
 pub data Exercise { title: Text, task: Task, credit: Credit }
 
+pub spec fn with_wrong_answers(board: Board, right_answers: [Int]) -> List<Marks> {
+  right_answers.map(right => Marks { right, wrong: board.blanks.size - right, missed: 0 })
+}
+
+// The marks of each sensible sheet. Only a task `with_reuse` has sheets that reuse a word.
+pub spec fn Task.marked_sheets(self) -> List<Marks> {
+  match self {
+    :each_word_once(board) => with_wrong_answers(board, board.marked_sheets(permits_reuse: false))
+    :with_reuse(board) => with_wrong_answers(board, board.marked_sheets(permits_reuse: true))
+    :selection(selection) => selection.marked_sheets()
+  }
+}
+
+// The score of each sensible sheet.
+pub spec fn Exercise.guesses(self) -> List<Points> {
+  @task.marked_sheets().map(marks => @credit.points_for(marks))
+}
+
+pub spec fn Task.answers(self) -> Int {
+  match self {
+    :each_word_once(board) | :with_reuse(board) => board.blanks.size
+    :selection(selection) => selection.right
+  }
+}
+
+// The score of a sheet with every answer right, and no mistakes.
+pub spec fn Exercise.perfect_score(self) -> Points {
+  @credit.points_for(Marks { right: @task.answers(), wrong: 0, missed: 0 })
+}
+
 pub fn Exercise.full_marks(self) -> Points {
+  claim result == @perfect_score()
+
   @credit.full_marks(match @task {
     :each_word_once(board) | :with_reuse(board) => board.blanks.size
     :selection(selection) => selection.right
@@ -29,20 +64,44 @@ pub fn Exercise.rewards_ticking_everything(self) -> Bool {
 
 // What the sensible guesses score.
 pub fn Exercise.scores(self) -> Distribution {
+  claim result.describes(@guesses())
+
   counts = match @task {
     :each_word_once(board) => tally_blanks(board, rooks.count(board))
     :with_reuse(board) => tally_blanks(board, board.count_with_reuse())
     :selection(selection) => selection.count()
   }
 
+  prove tallies(counts, @task.marked_sheets())
   var scores = Distribution()
-  for (tally, guesses) in counts { scores.add(@credit.score(tally), guesses) }
+  for at, (tally, guesses) in counts {
+    invariant every score: AnyScore {
+      scores.ways_of(score.points) == scored_as(counts[..at], @credit, score.points)
+    }
+
+    scores.add(@credit.score(tally), guesses)
+  }
+
+  prove every score: AnyScore {
+    scores.ways_of(score.points) == @guesses().count(got => got == score.points)
+  } by {
+    rows_score_as_sheets(counts, @task.marked_sheets(), @credit, score.points)
+  }
+
   scores
 }
 
 fn tally_blanks(board: Board, by_right_answers: [Nat]) -> List<(Tally, Nat)> {
+  claim every marks: Marks {
+    counted_as(result, marks) == counted_by_right(board, by_right_answers, marks)
+  }
+
   var counts = List<(Tally, Nat)>()
   for right, guesses in by_right_answers {
+    invariant every marks: Marks {
+      counted_as(counts, marks) == counted_by_right(board, by_right_answers[..right], marks)
+    }
+
     counts.push((Tally { right, wrong: board.blanks.size - right }, guesses))
   }
 
