@@ -1,10 +1,12 @@
 // Works out what guessing would score on a quiz.
-import ./credit
-import ./distribution { Distribution }
+import ./credit { is_step }
+import ./distribution { AnyGuesses, Distribution, all_describe, all_together }
 import ./exercise { Exercise }
 import ./fraction { Fraction, nat }
 import ./pass_mark
 import ./points { Points }
+
+part proofs/analysis
 
 pub data Guessability {
   number: Int,  // The exercise's place in the quiz, from 1.
@@ -15,13 +17,77 @@ pub data Guessability {
 pub data Analysis {
   scores: Distribution,
   full_marks: Points,
+  step: Points,  // The marks go up by this much.
   pass_mark: Points?,
   ranking: List<Guessability>,  // The most guessable exercise is first.
 }
 
+// The total score of each way to hand in one sensible sheet for every exercise.
+pub spec fn quiz_guesses(exercises: [Exercise]) -> List<Points> {
+  all_together(exercises.map(exercise => exercise.guesses()))
+}
+
+// The share of the guesses that score `mark` or more is at most `limit`.
+pub spec fn rarely_reach(guesses: [Points], mark: Points, limit: Fraction) -> Bool {
+  guesses.count(got => got >= mark) * limit.denominator.value()
+    <= limit.numerator.value() * guesses.size
+}
+
 pub fn analyze(exercises: [Exercise], limit: Fraction) -> Analysis {
+  spec guesses = quiz_guesses(exercises)
+  spec rules = exercises.map(exercise => exercise.credit)
+
+  // A score's chance is the number of guesses that get it, out of all of them.
+  claim result.scores.describes(guesses) and result.scores.total.value() == guesses.size
+  claim result.full_marks == exercises.sum(exercise => exercise.perfect_score())
+
+  // The step is the largest that divides one point and the rules' amounts, and no score is between
+  // steps.
+  claim is_step(result.step.units, rules)
+  claim every other in 1..=100 {
+    if is_step(other, rules) { other <= result.step.units }
+  }
+
+  claim every got in guesses {
+    0 <= got <= result.full_marks and got.units % result.step.units == 0
+  }
+
+  // The pass mark can be earned, and meets the limit. No lower step does.
+  claim if result.pass_mark is some(mark) {
+    0 <= mark <= result.full_marks
+      and mark.units % result.step.units == 0
+      and rarely_reach(guesses, mark, limit)
+  }
+
+  claim if result.pass_mark is some(mark) {
+    every lower: Points {
+      if 0 <= lower <= mark - result.step { not rarely_reach(guesses, lower, limit) }
+    }
+  }
+
+  // Nobody fails needlessly: a mark that let any failing score pass would break the limit.
+  claim if result.pass_mark is some(mark) {
+    every got in guesses {
+      if got < mark { not rarely_reach(guesses, got, limit) }
+    }
+  }
+
+  // The tutor is told that nothing will do only if no mark would, even one between the steps.
+  claim if result.pass_mark is none {
+    every mark: Points {
+      if mark <= result.full_marks { not rarely_reach(guesses, mark, limit) }
+    }
+  }
+
+  // The ranking has each exercise once, with its own scores.
+  claim is_permutation(result.ranking.map(part => part.number), range_list(1, exercises.size + 1))
+  claim every part in result.ranking { part.is_about(exercises) }
+
   var parts = List<Guessability>()
   for index, exercise in exercises {
+    invariant parts.size == index
+    invariant every at, part in parts { part.number == at + 1 and part.is_about(exercises) }
+
     parts.push(Guessability {
       number: index + 1,
       scores: exercise.scores(),
@@ -29,16 +95,40 @@ pub fn analyze(exercises: [Exercise], limit: Fraction) -> Analysis {
     })
   }
 
+  spec named = AnyGuesses { by_part: exercises.map(exercise => exercise.guesses()) }
+  prove all_describe(parts.map(part => part.scores), named.by_part)
   scores = distribution.combine(parts.map(part => part.scores))
+  prove scores.describes(guesses)
   full_marks = parts.sum(part => part.full_marks)
+  proof full_marks_add_up(parts, exercises)
   step = credit.common_step(exercises.map(exercise => exercise.credit))
-  parts.sort_with(is_more_guessable)
-  Analysis {
-    scores,
-    full_marks,
-    pass_mark: pass_mark.lowest(scores, limit, step, full_marks),
-    ranking: parts,
+  proof totals_are_in_range(exercises, step.units)
+  mark = pass_mark.lowest(scores, limit, step, full_marks)
+  proof distribution.chances_count_guesses(scores, guesses, 0)
+  prove every reached: Points {
+    pass_mark.meets_limit(scores, reached, limit) == rarely_reach(guesses, reached, limit)
+  } by {
+    distribution.chances_count_guesses(scores, guesses, reached)
   }
+
+  prove if mark is some(lowest) {
+    every lower: Points {
+      if 0 <= lower <= lowest - step { not rarely_reach(guesses, lower, limit) }
+    }
+  } by {
+    prove if mark is some(lowest) and lowest >= step {
+      not rarely_reach(guesses, lowest - step, limit)
+    }
+  }
+
+  prove parts.map(part => part.number) == range_list(1, exercises.size + 1)
+  parts.sort_with(is_more_guessable)
+  Analysis { scores, full_marks, step, pass_mark: mark, ranking: parts }
+}
+
+pub spec fn Guessability.is_about(self, exercises: [Exercise]) -> Bool {
+  exercise = exercises.get(@number - 1) else return false
+  @scores.describes(exercise.guesses()) and @full_marks == exercise.perfect_score()
 }
 
 // How much of the exercise's points a guess gets, on average.

@@ -4,7 +4,7 @@ import ./fraction { Fraction }
 import ./points { Points }
 
 // Guessing scores `mark` or more with a chance of at most `limit`.
-spec fn meets_limit(scores: Distribution, mark: Points, limit: Fraction) -> Bool {
+pub spec fn meets_limit(scores: Distribution, mark: Points, limit: Fraction) -> Bool {
   scores.ways_to_reach(mark) * limit.denominator.value()
     <= limit.numerator.value() * scores.total.value()
 }
