@@ -186,8 +186,16 @@ pub fn Distribution.chance_to_reach(self, mark: Points) -> Fraction {
   @chance(reaching)
 }
 
+// All the guesses' scores added up, in hundredths.
+pub spec fn Distribution.hundredths(self) -> Int {
+  @ways.entry_list().sum(entry => entry.value.value() * entry.key.units)
+}
+
 // The average score, in points.
 pub fn Distribution.average(self) -> Fraction {
+  claim result.numerator.value() == @hundredths()
+    and result.denominator.value() == @total.value() * 100
+
   var hundredths = Nat.zero()
   for score, count in @ways { hundredths = hundredths.add(count.mul(nat(score.units))) }
   Fraction { numerator: hundredths, denominator: @total.mul(nat(100)) }

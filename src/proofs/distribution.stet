@@ -82,3 +82,10 @@ pub proof fn chances_count_guesses(scores: Distribution, guesses: [Points], mark
   sum_by_score(scores, guesses, _ => 1)
   sum_by_score(scores, guesses, got => if got >= mark { 1 } else { 0 })
 }
+
+pub proof fn hundredths_add_up_guesses(scores: Distribution, guesses: [Points]) {
+  require scores.describes(guesses)
+  claim scores.hundredths() == guesses.sum(got => got.units)
+
+  sum_by_score(scores, guesses, got => got.units)
+}
