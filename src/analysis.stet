@@ -85,7 +85,6 @@ pub fn analyze(exercises: [Exercise], limit: Fraction) -> Analysis {
 
   var parts = List<Guessability>()
   for index, exercise in exercises {
-    invariant parts.size == index
     invariant every at, part in parts { part.number == at + 1 and part.is_about(exercises) }
 
     parts.push(Guessability {
@@ -95,16 +94,12 @@ pub fn analyze(exercises: [Exercise], limit: Fraction) -> Analysis {
     })
   }
 
-  spec named = AnyGuesses { by_part: exercises.map(exercise => exercise.guesses()) }
-  prove all_describe(parts.map(part => part.scores), named.by_part)
   scores = distribution.combine(parts.map(part => part.scores))
   prove scores.describes(guesses)
   full_marks = parts.sum(part => part.full_marks)
-  proof full_marks_add_up(parts, exercises)
   step = credit.common_step(exercises.map(exercise => exercise.credit))
   proof totals_are_in_range(exercises, step.units)
   mark = pass_mark.lowest(scores, limit, step, full_marks)
-  proof distribution.chances_count_guesses(scores, guesses, 0)
   prove every reached: Points {
     pass_mark.meets_limit(scores, reached, limit) == rarely_reach(guesses, reached, limit)
   } by {
@@ -121,7 +116,6 @@ pub fn analyze(exercises: [Exercise], limit: Fraction) -> Analysis {
     }
   }
 
-  prove parts.map(part => part.number) == range_list(1, exercises.size + 1)
   parts.sort_with(is_more_guessable)
   Analysis { scores, full_marks, step, pass_mark: mark, ranking: parts }
 }

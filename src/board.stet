@@ -69,7 +69,5 @@ pub fn Board.count_with_reuse(self) -> List<Nat> {
   }
 
   proof product_enumerates(self, counts)
-  spec sheets = AnyNumbers { values: @marked_sheets(permits_reuse: true) }
-  prove counts.enumerates(sheets.values)
   counts.counts()
 }

@@ -116,62 +116,12 @@ pub fn common_step(rules: [Credit]) -> Points {
   }
 
   var hundredths = 100
-  for at, rule in rules {
-    invariant is_step(hundredths, rules[..at])
-    invariant every other in 1..=100 {
-      if is_step(other, rules) { hundredths % other == 0 }
+  for rule in rules {
+    match rule {
+      :per_answer(reward, penalty) => hundredths = hundredths.gcd(reward.units).gcd(penalty.units)
+      :by_mistakes(bands) => for band in bands { hundredths = hundredths.gcd(band.points.units) }
     }
-
-    spec before = hundredths
-    hundredths = rule.largest_step_in(hundredths)
-    prove every earlier in rules[..at] { earlier.goes_by(hundredths) } by {
-      smaller_step_fits(earlier, before, hundredths)
-    }
-
-    proof divides_in_turn(100, before, hundredths)
   }
 
   Points.units(hundredths)
-}
-
-// The most hundredths that go evenly into `whole` and into each of the rule's amounts.
-fn Credit.largest_step_in(self, whole: Int) -> Int {
-  proved require whole > 0
-  claim @goes_by(result) and whole % result == 0
-  claim every other in 1..=100 {
-    if @goes_by(other) and whole % other == 0 { result % other == 0 }
-  }
-
-  amounts: List<Amount> = match self {
-    :per_answer(reward, penalty) => [reward, penalty]
-    :by_mistakes(bands) => bands.map(band => band.points)
-  }
-
-  var step = whole
-  for at, amount in amounts {
-    invariant step > 0 and whole % step == 0
-    invariant every done in amounts[..at] { done.units % step == 0 }
-    invariant every other in 1..=100 {
-      if @goes_by(other) and whole % other == 0 { step % other == 0 }
-    }
-
-    spec before = step
-    step = step.gcd(amount.units)
-    proof divides_in_turn(whole, before, step)
-    prove every done in amounts[..at] { done.units % step == 0 } by {
-      divides_in_turn(done.units, before, step)
-    }
-  }
-
-  step
-}
-
-proof fn divides_in_turn(number: Int, factor: Int, smaller: Int) {
-  require factor > 0, smaller > 0, number % factor == 0, factor % smaller == 0
-  claim number % smaller == 0
-}
-
-proof fn smaller_step_fits(credit: Credit, step: Int, smaller: Int) {
-  require credit.goes_by(step), smaller > 0, step % smaller == 0
-  claim credit.goes_by(smaller)
 }

@@ -137,7 +137,6 @@ pub fn combine(parts: [Distribution]) -> Distribution {
 
   var whole = Distribution()
   whole.add(0, nat(1))
-  prove whole.describes([0])
   for at, part in parts {
     invariant every guesses: AnyGuesses {
       if all_describe(parts, guesses.by_part) {

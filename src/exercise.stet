@@ -98,10 +98,6 @@ fn tally_blanks(board: Board, by_right_answers: [Nat]) -> List<(Tally, Nat)> {
 
   var counts = List<(Tally, Nat)>()
   for right, guesses in by_right_answers {
-    invariant every marks: Marks {
-      counted_as(counts, marks) == counted_by_right(board, by_right_answers[..right], marks)
-    }
-
     counts.push((Tally { right, wrong: board.blanks.size - right }, guesses))
   }
 

@@ -46,7 +46,6 @@ pub fn Polynomial.add(edit self, other: Polynomial, factor: Int = 1, power: Size
     Integer.from_int(0),
   )
   for at, coefficient in other.coefficients {
-    invariant @coefficients.size == max(before.size, other.coefficients.size + power)
     invariant every i in 0..@coefficients.size {
       @coefficients[i].value()
         == term(before, i)

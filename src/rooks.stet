@@ -13,6 +13,9 @@
 //
 // Hints that each rule out just a few words would split the groups down to single words. So we let
 // those words fit after all, and cancel the guesses that use them with rooks that count as -1.
+//
+// The proof is in three parts. rook_plan.stet shows that the groups and turns describe the board,
+// rook_turns.stet that merging states loses nothing, and rook_meaning.stet that they count sheets.
 import big { Nat }
 import ./board { Blank, Board }
 import ./polynomial { AnyNumber, AnyNumbers, Polynomial }
@@ -66,7 +69,6 @@ pub fn count(board: Board, most_canceled: Int = usual_most_canceled) -> List<Nat
     plan_counts_sheets(plan, board, x.value)
   }
 
-  prove by_right_answers.enumerates(marked.values)
   var counts = by_right_answers.counts()
 
   // Clashes may leave no way to get them all right.
@@ -314,24 +316,15 @@ fn note_last_turns(turns: [Turn], words: Int, edit groups: [Group]) -> List<Int>
 
   var last_square = List.filled(words, -1)
   for now, turn in turns {
-    invariant last_square.size == words and only_last_turns_differ(groups, old groups)
     invariant every group in groups { group.ends_in_time(now) }
-    invariant every then in 0..now { turns[then].is_remembered(then, groups, last_square) }
 
-    for done, at in turn.fitting_groups {
+    for at in turn.fitting_groups {
       invariant only_last_turns_differ(groups, old groups)
-      invariant every group in groups { group.ends_in_time(now + 1) }
-      invariant every then in 0..now { turns[then].is_remembered(then, groups, last_square) }
-      invariant every noted in turn.fitting_groups[..done] {
-        now <= group_at(groups, noted).last_use
-      }
 
       groups[at].last_use = now
     }
 
     for done, square in turn.squares {
-      invariant last_square.size == words and only_last_turns_differ(groups, old groups)
-      invariant every group in groups { group.ends_in_time(now + 1) }
       invariant every then in 0..now { turns[then].is_remembered(then, groups, last_square) }
       invariant every noted in turn.fitting_groups { now <= group_at(groups, noted).last_use }
       invariant every noted in turn.squares[..done] {
@@ -386,12 +379,10 @@ fn Turn.new(blank: Blank, groups: [Group]) -> Turn {
 
   var fitting_groups = List<Int>(), squares = List<Square>()
   for at, group in groups {
+    // The turn is already right about the groups before this one.
     invariant describes_blank(blank, groups[..at], fitting_groups, squares)
 
-    if not group.words.any(word => blank.fits[word]) {
-      proof skip_group(blank, groups[..at + 1], fitting_groups, squares)
-      continue
-    }
+    if not group.words.any(word => blank.fits[word]) { continue }
 
     spec earlier_groups = fitting_groups
     spec earlier_squares = squares
@@ -421,8 +412,6 @@ fn find_groups(board: Board, most_canceled: Int) -> List<Group> {
   entries =
     group_by_likeness(board, most_canceled).entry_list().sorted_by(entry => entry.key.fits[..])
   var groups = entries.map(entry => entry.value)
-  prove every group in groups { group.is_fresh(board) }
-  prove are_sound(groups, board)
   note_clashes(board, edit groups)
   groups
 }
@@ -464,10 +453,6 @@ fn note_clashes(board: Board, edit groups: [Group]) {
 
   firsts = groups.map(group => group.words[0])
   for done, edit group in groups {
-    invariant every at in 0..groups.size {
-      groups[at] == Group { ..(old groups)[at], not_before: groups[at].not_before }
-    }
-
     invariant every at in 0..done {
       follows_firsts(groups[at].not_before, firsts[at], firsts, board)
     }
@@ -477,7 +462,6 @@ fn note_clashes(board: Board, edit groups: [Group]) {
     spec plain = group
     for at, first in firsts {
       invariant group == Group { ..plain, not_before: group.not_before }
-      invariant follows_firsts(group.not_before, firsts[done], firsts[..at], board)
 
       if board.clashes.has((group.words[0], first)) { group.not_before.push(at) }
     }

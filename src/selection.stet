@@ -68,13 +68,11 @@ fn binomials(n: Size) -> List<Nat> {
     row = row.times_linear(1, 1)
   }
 
-  spec ticks = AnyNumbers { values: ticks_among(n) }
   prove every x: AnyNumber {
     row.at(x.value) == ticks_among(n).sum(ticked => x.value.power(ticked))
   } by {
     binomial_theorem(n, x.value)
   }
 
-  prove row.enumerates(ticks.values)
   row.counts()
 }

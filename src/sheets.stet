@@ -25,16 +25,6 @@ pub proof fn each_sheet_is_listed_once(sheet: [Int], blanks: Int, words: Int) {
   if sheet.first() is some(word) {
     tail = sheet[1..]
     each_sheet_is_listed_once(tail, blanks - 1, words)
-    prove every first in 0..words {
-      all_sheets(blanks - 1, words).sum(rest => Int([first] + rest == sheet)) == Int(first == word)
-    } by {
-      sum_scaled(
-        all_sheets(blanks - 1, words),
-        Int(first == word),
-        rest => Int(rest == tail),
-        rest => Int([first] + rest == sheet),
-      )
-    }
 
     sum_by_first_word(blanks, words, listed => Int(listed == sheet), first => Int(first == word))
     sum_differs_at(range_list(0, words), word, first => Int(first == word), _ => 0)

@@ -4,12 +4,6 @@ part of analysis
 import ../distribution { pair_up }
 import ../exercise { guesses_are_in_range }
 
-proof fn full_marks_add_up(parts: [Guessability], exercises: [Exercise]) {
-  require parts.size == exercises.size,
-    every at, part in parts { part.full_marks == exercises[at].perfect_score() }
-  claim parts.sum(part => part.full_marks) == exercises.sum(exercise => exercise.perfect_score())
-}
-
 spec fn are_steps_up_to(guesses: [Points], most: Points, hundredths: Int) -> Bool {
   hundredths > 0
     and most.units % hundredths == 0
@@ -43,7 +37,6 @@ proof fn totals_are_in_range(exercises: [Exercise], hundredths: Int) {
     guesses_are_in_range(last, hundredths)
     prove exercises.map(exercise => exercise.guesses())[..earlier.size]
       == earlier.map(exercise => exercise.guesses())
-    prove quiz_guesses(exercises) == pair_up(quiz_guesses(earlier), last.guesses())
     pairs_are_in_range(
       quiz_guesses(earlier),
       earlier.sum(exercise => exercise.perfect_score()),

@@ -12,16 +12,6 @@ spec fn term_of(blanks: [Blank], sheet: [Int], x: Int) -> Int {
   if all_fit(blanks, sheet) { x.power(right_answers(blanks, sheet)) } else { 0 }
 }
 
-proof fn split_first_blank(blanks: [Blank], first: Int, rest: [Int], x: Int) {
-  require blanks.size > 0
-  claim term_of(blanks, [first] + rest, x)
-    == blanks[0].weight(first, x) * term_of(blanks[1..], rest, x)
-
-  prove all_fit(blanks, [first] + rest)
-    == (blanks[0].fits.get(first) == true and all_fit(blanks[1..], rest))
-  prove ([first] + rest)[1..] == rest
-}
-
 // With reuse, each blank has a factor of its own.
 spec fn product_of(blanks: [Blank], x: Int) -> Int {
   blank = blanks.first() else return 1
@@ -31,11 +21,6 @@ spec fn product_of(blanks: [Blank], x: Int) -> Int {
 proof fn sum_weights(blank: Blank, x: Int) {
   claim range_list(0, blank.fits.size).sum(word => blank.weight(word, x))
     == blank.fits.count(fits => fits) - 1 + x
-
-  prove every n in 0..=blank.fits.size {
-    range_list(0, n).sum(word => Int(blank.fits.get(word) == true))
-      == blank.fits[..n].count(fits => fits)
-  }
 
   sum_differs_at(
     range_list(0, blank.fits.size),
@@ -59,12 +44,6 @@ proof fn product_is_sum(blanks: [Blank], words: Int, x: Int) {
     prove every first in 0..words {
       rests.sum(rest => term_of(blanks, [first] + rest, x)) == product * blank.weight(first, x)
     } by {
-      prove every rest in rests {
-        term_of(blanks, [first] + rest, x) == blank.weight(first, x) * term_of(later, rest, x)
-      } by {
-        split_first_blank(blanks, first, rest, x)
-      }
-
       sum_scaled(
         rests,
         blank.weight(first, x),
@@ -97,12 +76,6 @@ proof fn sum_marked_sheets(board: Board, permits_reuse: Bool, x: Int) {
       } else {
         0
       })
-
-  filter_sum(
-    all_sheets(board.blanks.size, board.copies.size),
-    sheet => board.is_sensible(sheet, permits_reuse),
-    sheet => x.power(right_answers(board.blanks, sheet)),
-  )
 }
 
 proof fn product_enumerates(board: Board, counts: Polynomial) {
@@ -153,22 +126,6 @@ proof fn supply_first_word(bank: Bank, row: Row, word: Int, rest: [Int]) {
   require 0 <= word < bank.left.size, row.is_loose == bank.clashes.is_empty()
   claim can_supply(bank, [word] + rest)
     == (bank.left[word] > 0 and not bank.bars(word) and can_supply(bank.after(row, word), rest))
-
-  sheet = [word] + rest
-  after = bank.after(row, word)
-  prove every other in 0..bank.left.size {
-    sheet.count(written => written == other)
-      == Int(word == other) + rest.count(written => written == other)
-  }
-
-  prove if reuses_nothing(bank.left, sheet) {
-    bank.left[word] > 0 and reuses_nothing(after.left, rest)
-  }
-
-  prove if reuses_nothing(after.left, rest) { reuses_nothing(bank.left, sheet) }
-  prove every at in 0..rest.size { rest[at] == sheet[at + 1] }
-  prove has_no_clash(bank.clashes, sheet)
-    == (has_no_clash(bank.clashes, rest) and (rest.is_empty() or not after.bars(rest[0])))
 }
 
 proof fn worth_is_term(board: Board, blanks: [Blank], bank: Bank, sheet: [Int], x: Int) {
@@ -183,11 +140,8 @@ proof fn worth_is_term(board: Board, blanks: [Blank], bank: Bank, sheet: [Int], 
     row = board.row(blanks[0], x)
     word = sheet[0]
     prove sheet == [word] + sheet[1..]
-    prove board.rows(blanks, x)[0] == row
-      and board.rows(blanks, x)[1..] == board.rows(blanks[1..], x)
     prove bank.offer(row, word)
       == if bank.left[word] > 0 and not bank.bars(word) { blanks[0].weight(word, x) } else { 0 }
-    split_first_blank(blanks, word, sheet[1..], x)
     supply_first_word(bank, row, word, sheet[1..])
     if bank.left[word] > 0 {
       worth_is_term(board, blanks[1..], bank.after(row, word), sheet[1..], x)
@@ -202,8 +156,6 @@ pub proof fn filling_counts_sheets(board: Board, x: Int) {
 
   rows = board.rows(board.blanks, x)
   listed = all_sheets(board.blanks.size, board.copies.size)
-  unfold fill(rows, board.full_bank())
-  sum_marked_sheets(board, false, x)
   prove every sheet in listed {
     worth(rows, board.full_bank(), sheet)
       == if board.is_sensible(sheet, false) {
@@ -214,14 +166,4 @@ pub proof fn filling_counts_sheets(board: Board, x: Int) {
   } by {
     worth_is_term(board, board.blanks, board.full_bank(), sheet, x)
   }
-
-  sum_same(
-    listed,
-    sheet => worth(rows, board.full_bank(), sheet),
-    sheet => if board.is_sensible(sheet, false) {
-      x.power(right_answers(board.blanks, sheet))
-    } else {
-      0
-    },
-  )
 }

@@ -14,9 +14,6 @@ proof fn ways_are_listed(scores: Distribution, score: Points) {
 pub proof fn ways_are_guesses(scores: Distribution, guesses: [Points], score: Points) {
   require scores.describes(guesses)
   claim scores.ways_of(score) == guesses.count(got => got == score)
-
-  spec named = AnyScore { points: score }
-  prove scores.ways_of(named.points) == guesses.count(got => got == named.points)
 }
 
 // A sum over the guesses can be taken a score at a time.
@@ -25,12 +22,6 @@ proof fn sum_by_score(scores: Distribution, guesses: [Points], f: fn(Points) -> 
   claim scores.ways.entry_list().sum(entry => entry.value.value() * f(entry.key)) == guesses.sum(f)
 
   entries = scores.ways.entry_list()
-  prove every score in entries.map(entry => entry.key) + guesses {
-    listed_ways(entries, score) == guesses.count(got => got == score)
-  } by {
-    ways_are_listed(scores, score)
-    ways_are_guesses(scores, guesses, score)
-  }
 
   sums.sum_by_rows(entries, entry => entry.key, entry => entry.value.value(), guesses, f)
 }
@@ -59,17 +50,6 @@ proof fn sums_describe_pairs(
   } by {
     count_pairs(firsts, seconds, sum.points)
     sum_by_score(first, firsts, got => second.ways_of(sum.points - got))
-    prove every one in firsts {
-      second.ways_of(sum.points - one) == seconds.count(got => got == sum.points - one)
-    } by {
-      ways_are_guesses(second, seconds, sum.points - one)
-    }
-
-    sum_same(
-      firsts,
-      got => second.ways_of(sum.points - got),
-      one => seconds.count(got => got == sum.points - one),
-    )
   }
 }
 

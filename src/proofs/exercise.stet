@@ -61,6 +61,5 @@ pub proof fn guesses_are_in_range(exercise: Exercise, hundredths: Int) {
       and exercise.credit.points_for(marks).units % hundredths == 0
   } by {
     credit.points_are_in_range(exercise.credit, marks, exercise.task.answers())
-    credit.points_are_whole_steps(exercise.credit, marks, hundredths)
   }
 }

@@ -67,8 +67,6 @@ pub proof fn fill_first_row(rows: [Row], bank: Bank) {
   prove every word in 0..bank.left.size {
     fill_with(row, word, others, bank) == rests.sum(rest => worth(rows, bank, [word] + rest))
   } by {
-    unfold fill(others, bank.after(row, word))
-    prove every rest in rests { ([word] + rest)[1..] == rest }
     sum_scaled(
       rests,
       bank.offer(row, word),
@@ -93,9 +91,7 @@ pub proof fn fill_loose_row(rows: [Row], at: Int, bank: Bank) {
     == range_list(0, bank.left.size).sum(word => fill_with(rows[at], word, rows.without(at), bank))
 
   fill_first_row(rows, bank)
-  if at == 0 {
-    prove rows.without(0) == rows[1..]
-  } else {
+  if at == 0 {} else {
     words = range_list(0, bank.left.size)
     first = rows[0]
     loose = rows[at]
@@ -164,12 +160,6 @@ proof fn two_rows_swap(row: Row, one: Int, loose: Row, other: Int, rest: [Row], 
 
   prove bank.after(row, one).after(loose, other).left
     == bank.after(loose, other).after(row, one).left
-  prove identical(
-    bank.after(row, one).after(loose, other),
-    bank.after(loose, other).after(row, one),
-  )
-  prove bank.offer(row, one) * bank.after(row, one).offer(loose, other)
-    == bank.offer(loose, other) * bank.after(loose, other).offer(row, one)
 }
 
 pub proof fn loose_rows_go_in_any_order(rows: [Row], reordered: [Row], bank: Bank) {
@@ -177,14 +167,10 @@ pub proof fn loose_rows_go_in_any_order(rows: [Row], reordered: [Row], bank: Ban
   decreases rows.size
   claim fill(rows, bank) == fill(reordered, bank)
 
-  permutation_size(rows, reordered)
   if rows.first() is some(first) {
-    permutation_has_same_items(rows, reordered)
-    prove reordered.has(first)
     if reordered.find_where(row => row == first) is some(at) {
       later = rows[1..]
       others = reordered.without(at)
-      prove is_permutation(later, others)
       fill_first_row(rows, bank)
       fill_loose_row(reordered, at, bank)
       words = range_list(0, bank.left.size)
@@ -193,12 +179,6 @@ pub proof fn loose_rows_go_in_any_order(rows: [Row], reordered: [Row], bank: Ban
       } by {
         loose_rows_go_in_any_order(later, others, bank.after(first, word))
       }
-
-      sum_same(
-        words,
-        word => fill_with(first, word, later, bank),
-        word => fill_with(first, word, others, bank),
-      )
     }
   }
 }
@@ -218,8 +198,6 @@ pub proof fn like_banks_fill_alike(rows: [Row], bank: Bank, other: Bank) {
   prove every sheet in listed { worth(rows, bank, sheet) == worth(rows, other, sheet) } by {
     like_banks_are_worth_alike(rows, bank, other, sheet)
   }
-
-  sum_same(listed, sheet => worth(rows, bank, sheet), sheet => worth(rows, other, sheet))
 }
 
 proof fn like_banks_are_worth_alike(rows: [Row], bank: Bank, other: Bank, sheet: [Int]) {

@@ -95,28 +95,12 @@ proof fn agree_at(polynomial: Polynomial, numbers: [Int], power: Int) {
   x = max(gap, -gap) + 1
   agree_from(polynomial, numbers, power, x)
   split_lowest_power(numbers, power, x)
-  small_multiple_is_zero(
-    gap,
-    x,
-    powers_from(numbers, power + 1, x) - value_from(polynomial.coefficients, power + 1, x),
-  )
-}
-
-proof fn small_multiple_is_zero(multiple: Int, x: Int, times: Int) {
-  require multiple == x * times, -x < multiple < x
-  claim multiple == 0
 }
 
 proof fn coefficients_count(polynomial: Polynomial, numbers: [Int], counts: [Nat]) {
   require polynomial.enumerates(numbers), counts.size == polynomial.coefficients.size
   require every power, count in counts { count.value() == polynomial.coefficients[power].value() }
   claim is_histogram(counts, numbers)
-
-  prove every power, count in counts {
-    count.value() == numbers.count(other => other == power)
-  } by {
-    agree_at(polynomial, numbers, power)
-  }
 
   prove every number in numbers { number < counts.size } by {
     agree_at(polynomial, numbers, number)

@@ -8,7 +8,7 @@ import ./filling { Bank, Row, fill, fill_with }
 
 spec data Scene { plan: Plan, board: Board, x: Int }
 
-// `put_off` has a group for each blank whose word hasn't been chosen yet.
+// The words that are really left, and a group for each blank whose word hasn't been chosen yet.
 spec data Deal { bank: Bank, put_off: List<Int> }
 
 spec fn Scene.is_sound(self) -> Bool { @plan.is_sound(@board) }
@@ -102,8 +102,6 @@ proof fn group_is_sound(scene: Scene, at: Int) {
   claim scene.plan.group(at).words.size == 1
     or scene.plan.group(at).capacity == scene.plan.group(at).words.size
   claim scene.plan.last_square.size == scene.board.copies.size
-
-  unfold scene.plan.is_sound(scene.board)
 }
 
 proof fn groups_are_apart(scene: Scene, at: Int, other: Int, word: Int) {
@@ -112,11 +110,7 @@ proof fn groups_are_apart(scene: Scene, at: Int, other: Int, word: Int) {
   claim not scene.plan.group(other).words.has(word)
 
   groups = scene.plan.groups
-  group_is_sound(scene, at)
-  unfold scene.plan.is_sound(scene.board)
   prove groups.count(group => group.words.has(word)) == 1
-  prove groups.without(at).count(group => group.words.has(word)) == 0
-  prove not groups.without(at)[if other < at { other } else { other - 1 }].words.has(word)
 }
 
 proof fn taking_lowers_stock(scene: Scene, deal: Deal, at: Int, word: Int) {
@@ -200,12 +194,7 @@ proof fn choose_now(scene: Scene, now: Int, deal: Deal, place: Int) {
   rows = scene.rows(now, deal.put_off)
   others = scene.rows(now, deal.put_off.without(place))
   index = scene.plan.turns.size - now + place
-  prove index < rows.size
-      and rows[index] == scene.group_row(at)
-      and rows.without(index) == others by {
-    unfold scene.rows(now, deal.put_off)
-    unfold scene.rows(now, deal.put_off.without(place))
-  }
+  prove index < rows.size and rows[index] == scene.group_row(at) and rows.without(index) == others
 
   filling.fill_loose_row(rows, index, deal.bank)
   sums.sum_over_some(
@@ -230,13 +219,11 @@ proof fn overdrawn_has_no_ways(scene: Scene, now: Int, deal: Deal, at: Int) {
   claim scene.ways(now, deal) == 0
 
   words = scene.plan.group(at).words
-  prove stock(scene.plan.group(at), deal.bank.left) >= 0
   if deal.put_off.find_where(group => group == at) is some(place) {
     choose_now(scene, now, deal, place)
     prove every word in words {
       item(deal.bank.left, word) <= 0 or scene.ways(now, deal.chosen(place, word)) == 0
     } by {
-      taking_lowers_stock(scene, deal, at, word)
       overdrawn_has_no_ways(scene, now, deal.chosen(place, word), at)
     }
   }
@@ -262,16 +249,9 @@ proof fn choosing_keeps_match(
   require scene.plan.group(at).words.has(word), item(deal.bank.left, word) > 0
   claim scene.matches(now + 1, at, position.with_one_more_rook(at), deal.chosen(place, word))
 
-  unfold scene.matches(now + 1, at, position, deal)
   next = position.with_one_more_rook(at)
   chosen = deal.chosen(place, word)
   taking_lowers_stock(scene, deal, at, word)
-  prove scene.is_possible(chosen)
-  prove every other in 0..scene.plan.groups.size {
-    scene.counts_match(if other < at { now + 1 } else { now }, other, next, chosen)
-  } by {
-    prove chosen.waiting(other) == deal.waiting(other) - Int(other == at)
-  }
 
   prove every other, group in scene.plan.groups {
     every one in group.words { scene.word_matches(now + 1, other, one, next, chosen) }
@@ -286,17 +266,6 @@ proof fn forgetting_keeps_match(scene: Scene, now: Int, at: Int, position: Posit
     0 <= at < scene.plan.groups.size
   require now != scene.plan.group(at).last_rook or deal.waiting(at) == 0
   claim scene.matches(now + 1, at + 1, position.forget(now, at, scene.plan.group(at)), deal)
-
-  unfold scene.matches(now + 1, at, position, deal)
-  group_is_sound(scene, at)
-  next = position.forget(now, at, scene.plan.group(at))
-  prove every other in 0..scene.plan.groups.size {
-    scene.counts_match(if other <= at { now + 1 } else { now }, other, next, deal)
-  }
-
-  prove every other, group in scene.plan.groups {
-    every word in group.words { scene.word_matches(now + 1, other, word, next, deal) }
-  }
 }
 
 proof fn group_matches(
@@ -315,8 +284,6 @@ proof fn group_matches(
   claim every word in scene.plan.group(at).words {
     scene.word_matches(now, at, word, position, deal)
   }
-
-  unfold scene.matches(now, settled, position, deal)
 }
 
 proof fn settling_counts_ways(scene: Scene, now: Int, at: Int, position: Position, deal: Deal) {
@@ -361,8 +328,6 @@ proof fn turn_is_sound(scene: Scene, now: Int) {
   require scene.is_sound(), 0 <= now < scene.plan.turns.size
   claim scene.plan.turns[now].is_sound(scene.plan.groups),
     scene.plan.turns[now].is_remembered(now, scene.plan.groups, scene.plan.last_square)
-
-  unfold scene.plan.is_sound(scene.board)
 }
 
 // The deal as the next blank sees it, if this group has filled the one before.
@@ -385,9 +350,6 @@ proof fn group_says_what_is_barred(scene: Scene, at: Int, first: Int) {
       scene.board.clashes.has((first, second)) == scene.plan.group(at).not_before.has(other)
     }
   }
-
-  unfold scene.plan.is_sound(scene.board)
-  unfold know_clashes(scene.plan.groups, scene.board)
 }
 
 // This turn's blank may be filled from the group, and some of the group is still free.
@@ -405,22 +367,11 @@ proof fn deferring_keeps_match(scene: Scene, now: Int, at: Int, position: Positi
   require scene.can_move(now, at, position, deal), now <= scene.plan.group(at).last_rook
   claim scene.matches(now + 1, 0, scene.plan.moved(now, position, at), scene.deferred(at, deal))
 
-  unfold scene.matches(now, scene.plan.groups.size, position, deal)
   next = scene.plan.moved(now, position, at)
   after = scene.deferred(at, deal)
-  prove scene.is_possible(after)
-  prove every other in 0..scene.plan.groups.size {
-    scene.counts_match(now, other, next, after)
-  } by {
-    prove after.waiting(other) == deal.waiting(other) + Int(other == at)
-  }
+  prove every other in 0..scene.plan.groups.size { scene.counts_match(now, other, next, after) }
 
   group_says_what_is_barred(scene, at, scene.plan.group(at).words[0])
-  prove every other, group in scene.plan.groups {
-    every word in group.words { scene.word_matches(now + 1, other, word, next, after) }
-  } by {
-    group_is_sound(scene, other)
-  }
 }
 
 // Once a group has had its last rook, this is the same position with a rook or without.
@@ -477,13 +428,6 @@ proof fn square_counts_ways(
     == square.weight(scene.x) * scene.ways_with(now, square.group, square.word, deal)
 
   at = square.group
-  turn_is_sound(scene, now)
-  group_is_sound(scene, at)
-  group_matches(scene, now, scene.plan.groups.size, position, deal, at)
-  prove scene.plan.group(at).words.has(square.word) by {
-    turn = scene.plan.turns[now]
-    unfold describes_blank(turn.blank, scene.plan.groups, turn.fitting_groups, turn.squares)
-  }
 
   prove position.has_taken(square.word) == (item(deal.bank.left, square.word) <= 0)
   if item(deal.bank.left, square.word) > 0 {
@@ -518,7 +462,6 @@ proof fn plain_move_counts_ways(scene: Scene, now: Int, at: Int, position: Posit
     deferring_keeps_match(scene, now, at, position, deal)
     settling_counts_ways(scene, now, 0, next, after)
     choose_now(scene, now + 1, after, deal.put_off.size)
-    prove after.put_off.without(deal.put_off.size) == deal.put_off
     sum_same(
       group.words,
       word => scene.ways_with(now, at, word, deal),
@@ -570,14 +513,7 @@ proof fn squares_make_weights(scene: Scene, now: Int, at: Int, f: fn(Int) -> Int
     (turn.blank.weight(word, 1 + x) - 1) * f(word)
       == turn.squares.sum(square => square.weight_on(at, word, x) * f(word))
   } by {
-    prove covers(turn.blank, turn.fitting_groups, turn.squares, at, word)
     sum_square_weights(turn.squares, at, word, x)
-    sum_scaled(
-      turn.squares,
-      f(word),
-      square => square.weight_on(at, word, x),
-      square => square.weight_on(at, word, x) * f(word),
-    )
   }
 
   prove every square in turn.squares {
@@ -590,7 +526,6 @@ proof fn squares_make_weights(scene: Scene, now: Int, at: Int, f: fn(Int) -> Int
       word => Int(word == square.word),
       word => square.weight_on(at, word, x) * f(word),
     )
-    prove square.group != at or words.sum(word => Int(word == square.word)) == 1
   }
 
   sum_by_rows_or_columns(
@@ -640,7 +575,6 @@ proof fn share_of_word(scene: Scene, now: Int, at: Int, word: Int, deal: Deal) {
   groups = scene.plan.groups
   after = deal.bank.after(scene.turn_row(now), word)
   written = scene.written(at, word, deal).bank
-  group_is_sound(scene, at)
   group_says_what_is_barred(scene, at, word)
   group_says_what_is_barred(scene, at, scene.plan.group(at).words[0])
   prove every next in 0..scene.board.copies.size { after.bars(next) == written.bars(next) } by {
@@ -674,9 +608,7 @@ proof fn group_counts_ways(scene: Scene, now: Int, at: Int, position: Position, 
       or item(position.used, at) == group.capacity {
     prove every word in group.words { scene.share(now, word, deal) == 0 } by {
       share_of_word(scene, now, at, word, deal)
-      prove covers(turn.blank, turn.fitting_groups, turn.squares, at, word) by {
-        unfold describes_blank(turn.blank, scene.plan.groups, turn.fitting_groups, turn.squares)
-      }
+      prove covers(turn.blank, turn.fitting_groups, turn.squares, at, word)
 
       if turn.fitting_groups.has(at)
           and not position.barred.has(at)
@@ -689,7 +621,6 @@ proof fn group_counts_ways(scene: Scene, now: Int, at: Int, position: Position, 
     return
   }
 
-  prove scene.can_move(now, at, position, deal)
   prove every word in group.words {
     scene.share(now, word, deal)
       == turn.blank.weight(word, 1 + scene.x) * scene.ways_with(now, at, word, deal)
@@ -714,16 +645,6 @@ proof fn group_counts_ways(scene: Scene, now: Int, at: Int, position: Position, 
   } by {
     if square.group == at { square_counts_ways(scene, now, square, position, deal) }
   }
-
-  sum_same(
-    turn.squares,
-    square => scene.plan.by_square(now, position, at, square, scene.x),
-    square => if square.group == at {
-      square.weight(scene.x) * scene.ways_with(now, at, square.word, deal)
-    } else {
-      0
-    },
-  )
 }
 
 proof fn sum_group_by_group(scene: Scene, f: fn(Int) -> Int) {
@@ -741,19 +662,12 @@ proof fn sum_group_by_group(scene: Scene, f: fn(Int) -> Int) {
     unfold plan.is_sound(scene.board)
     prove plan.groups.count(group => group.words.has(word)) == 1
     prove places.map(at => plan.group(at)).count(group => group.words.has(word)) == 1
-    sum_scaled(
-      places,
-      f(word),
-      at => Int(plan.group(at).words.has(word)),
-      at => if plan.group(at).words.has(word) { f(word) } else { 0 },
-    )
   }
 
   prove every at in places {
     plan.group(at).words.sum(f)
       == words.sum(word => if plan.group(at).words.has(word) { f(word) } else { 0 })
   } by {
-    group_is_sound(scene, at)
     sums.sum_over_some(
       plan.group(at).words,
       scene.board.copies.size,
@@ -824,18 +738,14 @@ proof fn plan_counts_ways(plan: Plan, board: Board, x: Int) {
 
   scene = Scene { plan, board, x }
   deal = Deal { bank: board.full_bank(), put_off: [] }
-  prove every at in 0..plan.groups.size { scene.counts_match(0, at, plan.start(), deal) } by {
-    group_is_sound(scene, at)
-  }
+  prove every at in 0..plan.groups.size { scene.counts_match(0, at, plan.start(), deal) }
 
   prove every at, group in plan.groups {
     every word in group.words { scene.word_matches(0, at, word, plan.start(), deal) }
-  } by {
-    group_is_sound(scene, at)
   }
 
   future_counts_ways(scene, 0, plan.start(), deal)
-  prove scene.rows(0, []) == board.rows(plan.blanks(), 1 + x) by { unfold scene.rows(0, []) }
+  prove scene.rows(0, []) == board.rows(plan.blanks(), 1 + x)
 }
 
 proof fn plan_counts_sheets(plan: Plan, board: Board, x: Int) {
@@ -846,7 +756,6 @@ proof fn plan_counts_sheets(plan: Plan, board: Board, x: Int) {
   plan_counts_ways(plan, board, x - 1)
   filling_counts_sheets(board, x)
   if board.clashes.is_empty() {
-    permutation_map(board.blanks, plan.blanks(), blank => board.row(blank, x))
     filling.loose_rows_go_in_any_order(
       board.rows(board.blanks, x),
       board.rows(plan.blanks(), x),

@@ -114,11 +114,6 @@ proof fn gather_one_more(before: Group, after: Group, likeness: Likeness, board:
     after.is_with_word(before, word, board)
   claim after.gathers(likeness, board, word + 1)
 
-  unfold before.is_fresh(board)
-  prove every one in after.words { one <= word and likeness.suits(one, board) }
-  prove are_different_below(after.words, board.copies.size)
-  prove likeness.suits(after.words[0], board)
-  prove after.words.size == 1 or every one in after.words { item(board.copies, one) == 1 }
   prove after.is_fresh(board)
 }
 
@@ -148,17 +143,6 @@ proof fn sort_one_more(
     board,
     word,
   )
-  prove every entry in after.entry_list() { entry.value.gathers(entry.key, board, word + 1) }
-  prove every one in 0..board.copies.size {
-    after.entry_list().count(entry => entry.value.words.has(one)) == Int(one <= word)
-  } by {
-    map_sum_with(
-      before.entry_list(),
-      likeness,
-      after[likeness],
-      entry => Int(entry.value.words.has(one)),
-    )
-  }
 }
 
 spec fn follows_firsts(not_before: [Int], word: Int, firsts: [Int], board: Board) -> Bool {
@@ -173,13 +157,6 @@ proof fn same_words_are_sound(before: [Group], after: [Group], board: Board) {
   }
 
   claim are_sound(after, board)
-
-  prove every word in 0..board.copies.size { after.count(group => group.words.has(word)) == 1 } by {
-    unfold share_out(before, board.copies.size)
-    prove after.map(group => group.words) == before.map(group => group.words)
-    prove after.map(group => group.words).count(words => words.has(word))
-      == before.count(group => group.words.has(word))
-  }
 }
 
 proof fn firsts_speak_for_all(before: [Group], after: [Group], firsts: [Int], board: Board) {
@@ -192,23 +169,6 @@ proof fn firsts_speak_for_all(before: [Group], after: [Group], firsts: [Int], bo
   }
 
   claim are_sound(after, board) and know_clashes(after, board)
-
-  same_words_are_sound(before, after, board)
-  prove every index, group in after {
-    every at, next in after {
-      every first in group.words {
-        every second in next.words {
-          board.clashes.has((first, second)) == group.not_before.has(at)
-        }
-      }
-    }
-  } by {
-    unfold before[index].is_fresh(board)
-    unfold before[at].is_fresh(board)
-    prove board.clashes.has((first, second)) == board.clashes.has((firsts[index], second))
-    prove board.clashes.has((firsts[index], second))
-      == board.clashes.has((firsts[index], firsts[at]))
-  }
 }
 
 // ---- Turns
@@ -257,16 +217,6 @@ spec fn squares_for(blank: Blank, at: Int, words: [Int]) -> List<Square> {
     .map(word => Square { word, group: at, is_right: word == blank.answer })
 }
 
-proof fn skip_group(blank: Blank, groups: [Group], fitting_groups: [Int], squares: [Square]) {
-  require groups.size > 0,
-    describes_blank(blank, groups[..groups.size - 1], fitting_groups, squares)
-  require every word in groups[groups.size - 1].words { blank.fits.get(word) != true }
-  claim describes_blank(blank, groups, fitting_groups, squares)
-
-  unfold describes_blank(blank, groups[..groups.size - 1], fitting_groups, squares)
-  unfold describes_blank(blank, groups, fitting_groups, squares)
-}
-
 proof fn count_squares_for(
   blank: Blank,
   at: Int,
@@ -300,8 +250,6 @@ proof fn add_group(blank: Blank, groups: [Group], fitting_groups: [Int], squares
   words = groups[last].words
   fitting = fitting_groups + [last]
   all = squares + squares_for(blank, last, words)
-  unfold describes_blank(blank, groups[..last], fitting_groups, squares)
-  prove are_different_below(fitting, groups.size)
   prove every square in squares { square.group < last }
   prove every at, group in groups {
     every word in group.words { covers(blank, fitting, all, at, word) }
@@ -310,11 +258,6 @@ proof fn add_group(blank: Blank, groups: [Group], fitting_groups: [Int], squares
     count_squares_for(blank, last, words, at, word, false)
     prove at < last
       or squares_on(squares, at, word, true) == 0 and squares_on(squares, at, word, false) == 0
-    prove at == last or covers(blank, fitting_groups, squares, at, word)
-  }
-
-  prove every square in all {
-    fitting.has(square.group) and group_at(groups, square.group).words.has(square.word)
   }
 }
 
@@ -357,9 +300,4 @@ proof fn plan_is_sound(plan: Plan, found: [Group], board: Board) {
   claim plan.is_sound(board)
 
   same_words_are_sound(found, plan.groups, board)
-  prove know_clashes(plan.groups, board) by { unfold know_clashes(found, board) }
-  prove every turn in plan.turns { turn.is_sound(plan.groups) } by {
-    unfold describes_blank(turn.blank, found, turn.fitting_groups, turn.squares)
-    unfold describes_blank(turn.blank, plan.groups, turn.fitting_groups, turn.squares)
-  }
 }

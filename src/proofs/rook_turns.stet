@@ -139,12 +139,6 @@ proof fn nothing_to_settle(plan: Plan, now: Int, states: [Entry], x: Int) {
   } by {
     skip_settling(plan, now, 0, plan.position(entry.key), x)
   }
-
-  sum_same(
-    states,
-    entry => entry.value.at(x) * plan.future(now + 1, plan.position(entry.key), x),
-    entry => entry.value.at(x) * plan.settled(now, 0, plan.position(entry.key), x),
-  )
 }
 
 proof fn skip_settling(plan: Plan, now: Int, at: Int, position: Position, x: Int) {
@@ -186,7 +180,6 @@ proof fn adding_raises_sum(
     == before.sum(entry => entry.value.at(x) * rest(entry.key))
       + ways.at(x) * (factor * x.power(power) * rest(state))
 
-  unfold was_added(before, after, state, ways, factor, power)
   if map_get(after, state) is some(sum) {
     spec named = AnyNumber { value: x }
     prove sum.at(named.value)

@@ -18,14 +18,11 @@ pub proof fn sum_by_rows<R: Exact, T: Exact>(
 
   kinds = rows.map(kind) + items
   sum_some_kinds(rows, kind, times, items, f, kinds)
-  prove every at in 0..rows.size { identical(kinds[at], kind(rows[at])) }
-  prove every at in 0..items.size { identical(kinds[rows.size + at], items[at]) }
   sum_same(
     rows,
     row => if is_among(kind(row), kinds) { times(row) * f(kind(row)) } else { 0 },
     row => times(row) * f(kind(row)),
   )
-  sum_same(items, item => if is_among(item, kinds) { f(item) } else { 0 }, f)
 }
 
 spec fn is_among<T: Exact>(item: T, kinds: [T]) -> Bool {
