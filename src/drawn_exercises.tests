@@ -9,6 +9,7 @@ pub data Drawn {
   full_marks: Int,
   amounts: List<Int>,  // Those in the scoring rule.
   pays_to_tick_all: Bool = false,
+  bad_hints: List<Text>,  // Each would rule out a right answer, if it were added as the last line.
 }
 
 const dictionary: List<Text> = ["el", "El", "la", "niño", "él", "pan.", "las uvas", "sí,", "y/o"]
@@ -92,6 +93,8 @@ data Names { words: List<Text>, meanings: Map<Text, List<Text>>, group_lines: Li
 
 data Hint { verb: Text, list: Text, allowed: List<Text> }
 
+fn Hint.allows(self, words: [Text]) -> Bool { words.all(word => @allowed.has(word)) }
+
 // A group may name the groups above it.
 fn draw_names(edit rng: Rng, bank: [Text]) -> Names {
   words = Set.of(bank).keys()
@@ -111,11 +114,10 @@ fn Names.draw_list(self, edit rng: Rng) -> List<Text> {
 
 fn Names.spell_out(self, list: [Text]) -> List<Text> { list.flat_map(name => @meanings[name]) }
 
-// Returns none if the hint that it drew would rule out a right answer.
-fn Names.draw_hint(self, edit rng: Rng, answers: [Text]) -> Hint? {
+fn Names.draw_hint(self, edit rng: Rng) -> Hint {
   list = @draw_list(edit rng)
   listed = @spell_out(list)
-  hint = if rng.below(2) == 0 {
+  if rng.below(2) == 0 {
     Hint { verb: "only", list: list.join(" | "), allowed: listed }
   } else {
     Hint {
@@ -124,8 +126,6 @@ fn Names.draw_hint(self, edit rng: Rng, answers: [Text]) -> Hint? {
       allowed: @words.filter(word => not listed.has(word)),
     }
   }
-
-  if answers.all(answer => hint.allowed.has(answer)) { hint } else { none }
 }
 
 // ---- The kinds of exercise
@@ -174,12 +174,19 @@ fn draw_bank(edit rng: Rng, words: [Text]) -> Drawn {
   bank = if lists_words { tiles } else { answers }
   names = draw_names(edit rng, bank)
   var sheets = lay_out(bank, answers.size, permits_reuse), body = List<Text>()
+  var bad_hints = List<Text>()
   for at, answer in answers {
+    bad_hints.clear()  // Only the last blank's hints can go last.
     body.push("- {pick(edit rng, ["Es ___.", "note: 1 + 1 = ___", "a | b"])} = {answer}")
     for _ in 0..rng.below(4) {
-      hint = names.draw_hint(edit rng, [answer]) else continue
-      body.push("{hint.verb}: {hint.list}")
-      sheets.retain(sheet => hint.allowed.has(sheet[at]))
+      hint = names.draw_hint(edit rng)
+      line = "{hint.verb}: {hint.list}"
+      if hint.allows([answer]) {
+        body.push(line)
+        sheets.retain(sheet => hint.allows([sheet[at]]))
+      } else {
+        bad_hints.push(line)
+      }
     }
   }
 
@@ -198,6 +205,7 @@ fn draw_bank(edit rng: Rng, words: [Text]) -> Drawn {
     scores: sheets.map(sheet => rule.mark_blanks(sheet, answers)),
     full_marks: rule.mark_blanks(answers, answers),
     amounts: rule.amounts(),
+    bad_hints,
   }
 }
 
@@ -205,20 +213,31 @@ fn draw_ordering(edit rng: Rng, words: [Text]) -> Drawn {
   pieces = copy draw_tiles(edit rng, words).first_items(6)
   names = draw_names(edit rng, pieces)
   var sheets = lay_out(pieces, pieces.size, permits_reuse: false), hints = List<Text>()
+  var bad_hints = List<Text>()
   for _ in 0..rng.below(6) {
     at = rng.below(pieces.size)
-    hint = names.draw_hint(edit rng, [pieces[at]]) else continue
+    hint = names.draw_hint(edit rng)
     by_name = if at == 0 { "first" } else if at == pieces.size - 1 { "last" } else { "at {at + 1}" }
-    hints.push("{hint.verb} {pick(edit rng, [by_name, "at {at + 1}"])}: {hint.list}")
-    sheets.retain(sheet => hint.allowed.has(sheet[at]))
+    line = "{hint.verb} {pick(edit rng, [by_name, "at {at + 1}"])}: {hint.list}"
+    if hint.allows([pieces[at]]) {
+      hints.push(line)
+      sheets.retain(sheet => hint.allows([sheet[at]]))
+    } else {
+      bad_hints.push(line)
+    }
   }
 
   for _ in 0..rng.below(5) {
     name = pick(edit rng, names.meanings.keys())
     leaders = names.meanings[name]
-    hint = names.draw_hint(edit rng, followers(pieces, leaders)) else continue
-    hints.push("{hint.verb} after {name}: {hint.list}")
-    sheets.retain(sheet => followers(sheet, leaders).all(word => hint.allowed.has(word)))
+    hint = names.draw_hint(edit rng)
+    line = "{hint.verb} after {name}: {hint.list}"
+    if hint.allows(followers(pieces, leaders)) {
+      hints.push(line)
+      sheets.retain(sheet => hint.allows(followers(sheet, leaders)))
+    } else {
+      bad_hints.push(line)
+    }
   }
 
   rng.shuffle(edit hints)
@@ -231,6 +250,7 @@ fn draw_ordering(edit rng: Rng, words: [Text]) -> Drawn {
     scores: sheets.map(sheet => rule.mark_blanks(sheet, pieces)),
     full_marks: rule.mark_blanks(pieces, pieces),
     amounts: rule.amounts(),
+    bad_hints,
   }
 }
 
@@ -252,11 +272,16 @@ fn draw_selection(edit rng: Rng, options: [Text]) -> Drawn {
     "wrong: {options[right.size..].join(" | ")}",
   ]
 
-  var sensible = copy options
+  var sensible = copy options, bad_hints = List<Text>()
   for _ in 0..rng.below(5) {
-    hint = names.draw_hint(edit rng, right) else continue
-    body.push("{hint.verb}: {hint.list}")
-    sensible.retain(option => hint.allowed.has(option))
+    hint = names.draw_hint(edit rng)
+    line = "{hint.verb}: {hint.list}"
+    if hint.allows(right) {
+      body.push(line)
+      sensible.retain(option => hint.allows([option]))
+    } else {
+      bad_hints.push(line)
+    }
   }
 
   var fewest = 1, most = options.size
@@ -279,6 +304,7 @@ fn draw_selection(edit rng: Rng, options: [Text]) -> Drawn {
     scores: sheets.map(ticked => rule.mark_ticks(ticked, right)),
     full_marks,
     amounts: rule.amounts(),
+    bad_hints,
     pays_to_tick_all: sensible != right
       and sheets.has(sensible)
       and rule.mark_ticks(sensible, right) == full_marks,

@@ -22,6 +22,8 @@ test "the quiz's own settings" {
   expect mistake("") == "the quiz has no exercises"
   expect mistake("limit: 5; matching: A; - a = b").starts_with("line 1: the limit must be")
   expect mistake("matchng: A; - a = b").starts_with("line 1: `matchng` isn't known here")
+  expect mistake("title: A; limt: 1%; matching: A; - a = b")
+    .starts_with("line 2: `limt` isn't known")
   expect read([0xf1]) fails Mistake { line: none, .. }
 }
 
@@ -174,3 +176,14 @@ test "a drawn exercise scores what writing out every sheet does" (seed: Int) {
 
 // Generated seeds lean toward the same few numbers.
 test "so do five hundred different ones" { check_drawn_exercise(each(0..500)) }
+
+test "a bad hint, a repeated setting or a misspelled key is pointed out, in any drawn exercise" {
+  var rng = random.new(each(0..300))
+  drawn = draw_exercise(edit rng)
+  lines = ["{drawn.heading}: A"] + drawn.lines
+  settings = drawn.lines.filter(line => not ["-", "only", "not"].any(key => line.starts_with(key)))
+  for bad in drawn.bad_hints + settings + drawn.lines.map(line => "x{line}") {
+    text = (lines + [bad]).join("\n")
+    expect (text, mistake(text).cut(':').0) == (text, "line {lines.size + 1}")
+  }
+}

@@ -24,6 +24,8 @@ test "a rule that can't be meant is refused" {
     "1 if all right, 2 if at most 1 mistake",
     "3 if at most 1 mistake, 2 if at most 1 mistake",
     "3 if at most -1 mistakes",
+    "3 if at most two mistakes",
+    "2 if all right, 2 if at most 1 mistake",
   )
   expect rule(value) fails Mistake { line: 7, .. }
 }

@@ -25,6 +25,12 @@ expect_text out 'No pass mark meets your limit of 5%.'
 expect_exit 0 "$PROGRAM" --limit '1 in 6' < quiz
 expect_text out 'Suggested pass mark: 2 of 3'
 
+# A report that's lost mustn't look like a success.
+if [ -w /dev/full ]; then
+  expect_exit 3 sh -c '"$PROGRAM" quiz > /dev/full'
+  expect_text err 'the output is incomplete'
+fi
+
 echo 'not: vaca' >> quiz
 expect_exit 1 "$PROGRAM" quiz
 expect_text err 'line 5: this hint rules out'
