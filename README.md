@@ -81,23 +81,42 @@ Ordinary quizzes take a fraction of a second. So do 300 matches with no hints, 4
 and plural hints, and a sentence of 20 words. Two unusual kinds of exercise take two or three times
 the time and memory for each extra word, so split one that's larger than these:
 - Many unrelated words ruled out in every blank. With 9 in each, 18 blanks take a second, and 22 take
-  25 seconds and 1.4 GB.
+  25 seconds and 1.4 GB. With just 3 in each, chosen at random, 40 blanks take over 100 seconds.
 - Many different words that are repeated. Ten pairs take under a second, and 13 take 10 seconds.
 
 ## What's proved, and what isn't
-Proved, for any counts of guesses:
+The proofs start from a quiz that has been read, with its words numbered and its hints worked out, and
+end at the exact numbers that the report is made from. They compare those numbers with a list that has
+every possible answer sheet once (src/sheets.stet), and hold for a quiz of any size.
+
+Proved:
+- Each sensible sheet is counted once, and nothing else is. A sheet is sensible if the hints allow
+  each of its words and each pair of neighbors, and it uses no word more often than the bank has it,
+  unless the exercise permits reuse. In a selection, it has an allowed number of ticks.
+- A sheet only says which word is in which blank, so swapping two copies of a word isn't a new guess,
+  and either copy is right.
+- Each sheet is counted under the score that its exercise's rule gives it, and each way to guess at
+  the whole quiz under the sum of its exercises' scores. The average is the average of those.
 - The exact chances of the scores total one, for an exercise and for a quiz.
-- Two exercises together have as many guesses as their own numbers multiplied.
-- Guessing reaches the suggested pass mark no more often than the limit, and reaches each lower step
-  of the marks more often. If the search finds no mark, then none up to full marks meets the limit.
-- No answer sheet scores below zero, or above its exercise's full marks.
+- Full marks are what a sheet with every answer right would get. No guess scores more, or below zero.
+- The marks go up in the largest step that divides one point and every amount in the scoring rules,
+  and no guess scores between two steps.
+- Guessing reaches the suggested pass mark no more often than the limit. It reaches each lower step
+  more often, and each lower score that some guess gets. If no mark is suggested, then none up to full
+  marks meets the limit.
+- The ranking has each exercise once, with its own scores.
 
 Only tested:
-- The counts themselves: that no word is reused unless that's permitted, that identical words are
-  interchangeable, and that hints rule out just what they say. They're compared with writing out
-  every answer sheet for small exercises, and with known numbers for large ones.
-- Which score each guess gets, in an exercise and in the whole quiz, and the size of the marks' steps.
-- Reading the quiz, giving the search the right limit and scores, ranking the exercises, and putting
-  the results into the report.
+- Reading the quiz and the limit: which spellings are the same word, which words a hint or a group
+  stands for, whether reuse is permitted, what a `score` or `choose` line says, and pointing out
+  mistakes.
+- Writing the report: the table's rows and running totals, rounding, the exercises' shares and their
+  order, the warning, and using `--limit` in place of the quiz's limit.
+- That the command finishes without a crash. The proofs are about the runs that do, and say nothing of
+  time or memory.
+
+For those, the tests draw hundreds of small quizzes as text, with groups, hints and scoring rules, mark
+every sheet in a separate, plain way, and compare each line of the report. They also add mistakes to
+drawn exercises, damage the example quiz, and run large quizzes whose answers are known.
 
 Checked on every run: no count of guesses comes out negative.
