@@ -166,6 +166,8 @@ pub fn combine(parts: [Distribution]) -> Distribution {
 
 // The chance of making one of this many guesses.
 pub fn Distribution.chance(self, guesses: Nat) -> Fraction {
+  claim result.numerator == guesses and result.denominator == @total
+
   Fraction { numerator: guesses, denominator: @total }
 }
 
