@@ -61,6 +61,17 @@ test "no blank is lost, however its line ends" {
   expect mistake("matching: A{end}- 1 = el{end}- 2 =") == "line 3: expected `- prompt = answer`"
 }
 
+test "two blanks on one line are pointed out" {
+  expect mistake("matching: A; - 1 = el - 2 = la; - 3 = lo")
+    == "line 2: `- 2 = la` looks like a line of its own. Move it down, or reword this line"
+}
+
+test "a hint, a limit or a comment at the end of another line is pointed out" {
+  expect mistake("matching: A; - 1 = el not: la; - 2 = la").starts_with("line 2: `not: la` looks")
+  expect mistake("title: A limit: 1%; matching: B; - 1 = el").starts_with("line 1: `limit: 1%`")
+  expect mistake("ordering: A; sentence: El gato come # easy").starts_with("line 2: `# easy` looks")
+}
+
 test "hints shrink the choices, and every hint on a blank applies" {
   bank = "word bank: A; words: rojo | roja | rojos | rojas | azul; - La casa es ___ = roja"
   groups = "group feminine: roja | rojas | azul; group plural: rojos | rojas"
