@@ -198,3 +198,44 @@ test "a bad hint, a repeated setting or a misspelled key is pointed out, in any 
     expect (text, mistake(text).cut(':').0) == (text, "line {lines.size + 1}")
   }
 }
+
+// The lines of a quiz with its settings and two exercises.
+fn draw_lines(seed: Int) -> List<Text> {
+  var rng = random.new(seed), lines: List<Text> = ["title: A", "limit: 1%"]
+  rng.shuffle(edit lines)
+  for _ in 0..2 {
+    drawn = draw_exercise(edit rng)
+    lines.push("{drawn.heading}: Part")
+    lines.extend(drawn.lines)
+  }
+
+  lines
+}
+
+fn expect_mistake_on(number: Int, lines: [Text]) {
+  text = lines.join("\n")
+  expect (text, mistake(text).cut(':').0) == (text, "line {number}")
+}
+
+test "any line break that's left out of a drawn quiz is pointed out" {
+  lines = draw_lines(each(0..150))
+  for at in 1..lines.size {
+    var joined = copy lines
+    second = joined.remove(at)
+    joined[at - 1] += " {second}"
+    expect_mistake_on(at, joined)
+  }
+}
+
+test "so is a comment at the end of any line but a title" {
+  lines = draw_lines(each(0..150))
+  for at, line in lines {
+    var noted = copy lines
+    noted[at] += " # check this"
+    if line == "title: A" or line.ends_with(": Part") {
+      expect mistake(noted.join("\n")) == "no mistake"
+    } else {
+      expect_mistake_on(at + 1, noted)
+    }
+  }
+}
