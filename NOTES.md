@@ -25,6 +25,9 @@
 - Zero-width spaces, soft hyphens and direction marks are ignored, since nobody can see them. The
   zero-width joiner and non-joiner count as spelling.
 - Any line break ends a line, including a lone carriage return and a word processor's soft break.
+- A line is a mistake if it would also make sense as two, as in `- 1 = el - 2 = la`. So is a comment
+  at the end of a line. In a title, `#` is just text.
+- A blank's answer is what follows its last `=`.
 - A hint that rules out a right answer is a mistake, so full marks can always be guessed.
 - An unknown key, a setting given twice, an option listed twice in a selection, and an exercise
   that's worth nothing are mistakes too. Only the first mistake is reported.

@@ -26,14 +26,23 @@ pub data Section { kind: Kind, heading: Line, lines: List<Line> }
 pub data Outline { settings: List<Line>, sections: List<Section> }
 
 pub fn read(text: Str) -> Outline {
-  var outline = Outline { settings: [], sections: [] }
+  var lines = List<Line>()
   for index, written in text.lines().flat_map(line => unicode.split_where(line, is_line_break)) {
     // Words that look the same have to compare equal, however their accents and spaces were typed.
     visible = unicode.split_where(written, is_stray_mark).join("")
     tidy = unicode.nfc(unicode.words(visible).join(" "))
     if tidy.is_empty() or tidy.starts_with("#") { continue }
-    line = read_line(index + 1, tidy)
-    if Kind.all.first_where(kind => kind.heading == line.key) is some(kind) {
+    lines.push(read_line(index + 1, tidy))
+  }
+
+  arrange(lines)
+}
+
+// Puts each line under the heading above it.
+pub fn arrange(take lines: List<Line>) -> Outline {
+  var outline = Outline { settings: [], sections: [] }
+  for line in take lines {
+    if line.kind() is some(kind) {
       outline.sections.push(Section { kind, heading: line, lines: [] })
     } else if outline.sections.is_empty() {
       outline.settings.push(line)
@@ -60,7 +69,7 @@ fn is_stray_mark(c: Char) -> Bool {
   is_break_hint or is_direction_mark
 }
 
-fn read_line(number: Int, text: Str) -> Line {
+pub fn read_line(number: Int, text: Str) -> Line {
   (key, rest) = if text.starts_with("-") {
     ("-"[..], text.strip_prefix("-"))
   } else {
@@ -73,6 +82,12 @@ fn read_line(number: Int, text: Str) -> Line {
   if line.value.is_empty() { fail line.mistake("there's nothing after `{text}`") }
   line
 }
+
+// The kind of exercise that the line starts, if it's a heading.
+fn Line.kind(self) -> Kind? { Kind.all.first_where(kind => kind.heading == @key) }
+
+// Whether it gives the title of the quiz or of an exercise.
+pub fn Line.is_title(self) -> Bool { @key == "title" or @kind() is not none }
 
 pub fn Line.mistake(self, message: Str) -> Mistake { Mistake { line: @number, message } }
 

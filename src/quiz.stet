@@ -1,10 +1,11 @@
 // Reads a whole quiz file. README.md describes the format.
 import ./exercise { Exercise }
 import ./limit { Limit, expected_limit }
-import ./outline { Line, Mistake, Section, check_keys, setting }
+import ./outline { Line, Mistake, Outline, Section, check_keys, setting }
 import ./read_bank
 import ./read_ordering
 import ./read_selection
+import ./run_on
 
 pub data Quiz { title: Text?, limit: Limit, exercises: List<Exercise> }
 
@@ -12,11 +13,24 @@ pub fn read(bytes: [u8]) -> Quiz {
   text = bytes.utf8()
     else fail Mistake { line: none, message: "the quiz has to be saved as UTF-8 text" }
   file = outline.read(text)
-  check_keys(file.settings, ["title", "limit"])
-  if file.sections.is_empty() {
+  run_on.check(file.settings, is_valid)
+  for section in file.sections { run_on.check([section.heading] + section.lines, is_valid) }
+
+  quiz = read_outline(file)
+  if quiz.exercises.is_empty() {
     fail Mistake { line: none, message: "the quiz has no exercises" }
   }
 
+  quiz
+}
+
+fn is_valid(file: Outline) -> Bool {
+  _ = read_outline(file) catch Mistake(_) { return false }
+  true
+}
+
+fn read_outline(file: Outline) -> Quiz {
+  check_keys(file.settings, ["title", "limit"])
   Quiz {
     title: setting(file.settings, "title").map(line => line.value),
     limit: read_limit(file.settings),

@@ -72,6 +72,13 @@ test "a hint, a limit or a comment at the end of another line is pointed out" {
   expect mistake("ordering: A; sentence: El gato come # easy").starts_with("line 2: `# easy` looks")
 }
 
+test "text that only looks like a second line is kept" {
+  expect scores("selection: Which is right: ser or estar?; right: ser; wrong: estar") == "0:2 1:1"
+  expect scores("matching: Shopping words: fruit #2; - 5 - 2 = tres; - Calle # 5 = #") == "0:1 2:1"
+  expect scores("matching: A; - Say this, not: that = sí - claro; - ending = -o") == "0:1 2:1"
+  expect scores("ordering: A; sentence: Vivo | en el | #5") == "0:2 1:3 3:1"
+}
+
 test "hints shrink the choices, and every hint on a blank applies" {
   bank = "word bank: A; words: rojo | roja | rojos | rojas | azul; - La casa es ___ = roja"
   groups = "group feminine: roja | rojas | azul; group plural: rojos | rojas"
