@@ -51,6 +51,26 @@ test "an invisible mark from pasted text doesn't make a different word" {
   expect scores("matching: A; - 1 = niño; - 2 = {mark} ni{mark}n{mark}\u{303}o{mark}") == "2:1"
 }
 
+test "nor does an emoji's variation selector, or an invisible filler" {
+  expect scores("matching: A; - 1 = \u{2764}; - 2 = \u{2764}\u{fe0f}") == "2:1"
+  expect scores("matching: A; - 1 = el; - 2 = el\u{3164}") == "2:1"
+}
+
+test "a control character in an exercise is pointed out" {
+  expect mistake("matching: A; - 1 = el; - 2 = el\u{1a}")
+    == "line 3: this line has the control character U+001A in it. Type it again"
+}
+
+test "a word is the same with either apostrophe or hyphen, or with a ligature" {
+  expect scores("matching: A; - 1 = l'eau; - 2 = l’eau") == "2:1"
+  expect scores("matching: A; - 1 = peut-être; - 2 = peut\u{2011}être") == "2:1"
+  expect scores("matching: A; - 1 = fin; - 2 = \u{fb01}n") == "2:1"
+}
+
+test "a Japanese keyboard's bar separates items" {
+  expect scores("ordering: A; sentence: 私は｜猫が｜好きです") == "0:2 1:3 3:1"
+}
+
 test "a zero-width non-joiner is part of a word's spelling" {
   expect scores("matching: A; - 1 = نامه\u{200c}ای; - 2 = نامهای") == "0:1 2:1"
 }
