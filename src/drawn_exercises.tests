@@ -12,7 +12,10 @@ pub data Drawn {
   bad_hints: List<Text>,  // Each would rule out a right answer, if it were added as the last line.
 }
 
-const dictionary: List<Text> = ["el", "El", "la", "niño", "él", "pan.", "las uvas", "sí,", "y/o"]
+const dictionary: List<Text> = [
+  "el", "El", "la", "niño", "él", "pan.", "las uvas", "sí,", "y/o", "l'eau", "a-t-il", "fin",
+  "effet",
+]
 
 pub fn draw_exercise(edit rng: Rng) -> Drawn {
   words = rng.sample(dictionary, rng.between(2, 7))

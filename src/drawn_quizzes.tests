@@ -58,11 +58,26 @@ pub fn draw_limit(edit rng: Rng, sheets: Map<Int, Int>) -> DrawnLimit {
   DrawnLimit { written: "{times} in {out_of}", times, out_of }
 }
 
+// What another keyboard, a word processor or a PDF may put in place of plain text.
+const variants: List<(Text, Text)> = [
+  ("'", "’"),
+  ("'", "\u{2bc}"),
+  ("-", "\u{2010}"),
+  ("-", "\u{2011}"),
+  ("fi", "\u{fb01}"),
+  ("ff", "\u{fb00}"),
+  ("|", "｜"),
+]
+
 // One of the many ways to type the same line.
 fn typed(edit rng: Rng, line: Str) -> Text {
-  accented = if rng.below(2) == 0 { unicode.nfd(line) } else { copy line }
+  var spelled = if rng.below(2) == 0 { unicode.nfd(line) } else { copy line }
+  for (plain, variant) in variants {
+    if rng.below(3) == 0 { spelled = spelled.replace(plain, variant) }
+  }
+
   pick(edit rng, ["", "  ", "\t", "\n", "# - a = b\n"])
-    + accented.replace(" ", pick(edit rng, [" ", " ", "  ", "\u{a0}"]))
+    + spelled.replace(" ", pick(edit rng, [" ", " ", "  ", "\u{a0}"]))
     + pick(edit rng, ["\n", " \n", "\r\n"])
 }
 

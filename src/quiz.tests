@@ -1,4 +1,5 @@
 import random
+import unicode
 import ./drawn_exercises { draw_exercise }
 import ./fraction { nat }
 import ./points { Points, show }
@@ -59,6 +60,29 @@ test "nor does an emoji's variation selector, or an invisible filler" {
 test "a control character in an exercise is pointed out" {
   expect mistake("matching: A; - 1 = el; - 2 = el\u{1a}")
     == "line 3: this line has the control character U+001A in it. Type it again"
+}
+
+// These change how their neighbors look: joiners, Mongolian and Han variants, and a flag's tags.
+const shaping: List<(Int, Int)> = [
+  (0x200c, 0x200d),
+  (0x180b, 0x180f),
+  (0xe0100, 0xe01ef),
+  (0xe0020, 0xe007f),
+]
+
+test "no character in Unicode that can't be seen makes a second word unnoticed" {
+  for code in 0..0xe1000 {
+    c = Char.of(u32(code)) else continue
+    if not unicode.is_default_ignorable(c) and unicode.category(c) != :control { continue }
+    quiz = "matching: A; - 1 = el; - 2 = el{c}"
+    if shaping.any(((first, last)) => first <= code <= last) {
+      expect (code, scores(quiz)) == (code, "0:1 2:1")
+    } else if unicode.is_default_ignorable(c) or c.is_space() {
+      expect (code, scores(quiz)) == (code, "2:1")
+    } else {
+      expect (code, mistake(quiz).cut(':').0) == (code, "line 3")
+    }
+  }
 }
 
 test "a word is the same with either apostrophe or hyphen, or with a ligature" {
