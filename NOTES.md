@@ -20,10 +20,13 @@
 7. A mistake in my quiz file is pointed out, and never turned into a wrong number.
 
 ## Other rules
-- Words are identical if they're spelled the same, however their accents and spaces were typed.
-  Capitals and punctuation count, so `El` isn't `el`, and `pan.` isn't `pan`.
-- Zero-width spaces, soft hyphens and direction marks are ignored, since nobody can see them. The
-  zero-width joiner and non-joiner count as spelling.
+- Words are identical if they're spelled the same, however their accents, spaces, apostrophes,
+  hyphens and ligatures were typed. Capitals and punctuation count, so `El` isn't `el`, and `pan.`
+  isn't `pan`. The wide bar `｜` separates items as `|` does.
+- Invisible characters, such as zero-width spaces, soft hyphens and direction marks, are ignored.
+  Those that shape their neighbors count as spelling: the zero-width joiner and non-joiner, the
+  selectors of Mongolian and Han forms, and the tags in a flag. A control character is a mistake,
+  except in a title or a comment.
 - Any line break ends a line, including a lone carriage return and a word processor's soft break.
 - A line is a mistake if it would also make sense as two, as in `- 1 = el - 2 = la`. So is a comment
   at the end of a line. In a title, `#` is just text.

@@ -1,5 +1,6 @@
 // Splits a quiz file into `key: value` lines, and those into a section for each exercise.
 import unicode
+import ./spelling
 
 // What's wrong with the quiz file, in words for the tutor.
 pub data Mistake { line: Int?, message: Text }
@@ -28,11 +29,11 @@ pub data Outline { settings: List<Line>, sections: List<Section> }
 pub fn read(text: Str) -> Outline {
   var lines = List<Line>()
   for index, written in text.lines().flat_map(line => unicode.split_where(line, is_line_break)) {
-    // Words that look the same have to compare equal, however their accents and spaces were typed.
-    visible = unicode.split_where(written, is_stray_mark).join("")
-    tidy = unicode.nfc(unicode.words(visible).join(" "))
+    tidy = spelling.tidy(written)
     if tidy.is_empty() or tidy.starts_with("#") { continue }
-    lines.push(read_line(index + 1, tidy))
+    line = read_line(index + 1, tidy)
+    if not line.is_title() { line.check_visible() }
+    lines.push(line)
   }
 
   arrange(lines)
@@ -60,13 +61,14 @@ fn is_line_break(c: Char) -> Bool {
   c is '\r' | '\u{b}' | '\u{c}' | '\u{85}' | '\u{2028}' | '\u{2029}'
 }
 
-// Invisible characters that come along with pasted text. The zero-width joiner and non-joiner
-// aren't among them, since they're part of the spelling in languages such as Persian.
-fn is_stray_mark(c: Char) -> Bool {
-  is_break_hint = c is '\u{ad}' | '\u{200b}' | '\u{2060}' | '\u{feff}'
-  is_direction_mark =
-    c is '\u{61c}' | '\u{200e}' | '\u{200f}' | '\u{202a}'..='\u{202e}' | '\u{2066}'..='\u{2069}'
-  is_break_hint or is_direction_mark
+// A control character can't be seen, and may stand for anything: a hyphen, a break or nothing.
+fn Line.check_visible(self) {
+  for c in "{@key}{@value}".chars {
+    if unicode.category(c) == :control {
+      code = Int(c).hex(4).upper_ascii()
+      fail @mistake("this line has the control character U+{code} in it. Type it again")
+    }
+  }
 }
 
 pub fn read_line(number: Int, text: Str) -> Line {
