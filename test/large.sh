@@ -37,6 +37,21 @@ expect_text 'Sensible guesses: 895,014,631,192,902,121'
 } | "$PROGRAM" --exact > out
 expect_text 'Average score by guessing: 4 of 100'
 
+# Two genders, where 22 blanks of each also rule out a different word. By inclusion and exclusion,
+# each gender has the sum of (-1)^k C(22, k) (25 - k)! guesses. This takes well under a second.
+{
+  echo 'word bank: Genders'
+  for ending in o a; do
+    echo "group $ending: $(seq -s ' | ' -f "word%g$ending" 25)"
+    for i in $(seq 25); do
+      echo "- prompt = word$i$ending"
+      echo "only: $ending"
+      if [ "$i" -le 22 ]; then echo "not: word$((i + 1))$ending"; fi
+    done
+  done
+} | timeout 15 "$PROGRAM" > out || echo 'it failed or took too long' > out
+expect_text 'Sensible guesses: 41,215,766,858,465,337,663,738,563,605,258,276,110,744,062,970,564'
+
 # A thousand coin tosses reach 527 heads with a chance of 4.68%, and 526 with 5.34%.
 for i in $(seq 1000); do printf 'selection: Coin\nright: a\nwrong: b\nchoose: 1\n'; done | "$PROGRAM" > out
 expect_text 'Suggested pass mark: 527 of 1000'
