@@ -100,3 +100,26 @@ test "crowded boards match writing out every sheet, however the hints are handle
   expected = count_by_right_answers(board, sheets)
   for most_canceled in 0..8 { expect count(board, most_canceled) == expected }
 }
+
+// The time goes up about twofold with each group, so this is what keeps an ordinary bank quick.
+test "ruling out a few more words doesn't split the groups that genders and plurals make" {
+  var rng = random.new(each(0..100))
+  words = rng.between(16, 40)
+  var board = board_of(words, words, (_, _) => true)
+  for edit blank in board.blanks {
+    // The first eight blanks show just a gender or just a number, two blanks for each.
+    is_plain = blank.answer < 8
+    shows_gender = if is_plain { blank.answer < 4 } else { rng.below(2) == 0 }
+    shows_number = if is_plain { not shows_gender } else { rng.below(2) == 0 }
+    var fits = List.filled_by(
+      words,
+      word => (not shows_gender or word % 2 == blank.answer % 2)
+        and (not shows_number or word / 2 % 2 == blank.answer / 2 % 2),
+    )
+    for _ in 0..if is_plain { 0 } else { rng.below(4) } { fits[rng.below(words)] = false }
+    fits[blank.answer] = true
+    blank = Blank { answer: blank.answer, fits }
+  }
+
+  expect Plan(board, usual_most_canceled).groups.size == 4
+}
