@@ -23,7 +23,7 @@ import ./sheets { is_histogram }
 
 part proofs/rook_meaning, proofs/rook_plan, proofs/rook_turns
 
-// A blank that rules out at most this many words cancels them. This only affects the speed.
+// A blank cancels up to this many words, and past that splits groups. This only affects the speed.
 const usual_most_canceled = 3
 
 // Either all the copies of one word, or words of one copy each that the hints treat alike.
@@ -419,7 +419,7 @@ fn find_groups(board: Board, most_canceled: Int) -> List<Group> {
 fn group_by_likeness(board: Board, most_canceled: Int) -> Map<Likeness, Group> {
   claim sorts_words(result, board, board.copies.size)
 
-  splitting = board.blanks.filter(blank => blank.fits.count(fits => not fits) > most_canceled)
+  splitting = splitting_blanks(board, most_canceled)
   var by_likeness = Map<Likeness, Group>()
   for word, copies in board.copies {
     invariant sorts_words(by_likeness, board, word)
@@ -443,6 +443,27 @@ fn group_by_likeness(board: Board, most_canceled: Int) -> Map<Likeness, Group> {
   }
 
   by_likeness
+}
+
+// The blanks whose hints split the words into groups, loosest first. A blank that only rules out a
+// few more words than looser ones do, as in a gender and one word, cancels those few instead.
+fn splitting_blanks(board: Board, most_canceled: Int) -> List<Blank> {
+  var splitting = List<Blank>()
+  for blank in board.blanks.sorted_by(blank => blank.fits.count(fits => not fits)) {
+    looser = splitting.filter(other => allows_all_of(other, blank))
+    var to_cancel = 0
+    for word, fits in blank.fits {
+      if not fits and looser.all(other => other.fits[word]) { to_cancel += 1 }
+    }
+
+    if to_cancel > most_canceled { splitting.push(blank) }
+  }
+
+  splitting
+}
+
+fn allows_all_of(loose: Blank, strict: Blank) -> Bool {
+  every word, fits in strict.fits { not fits or loose.fits[word] }
 }
 
 // A group's words all have the same clashes, so its first can speak for the rest.
