@@ -104,14 +104,15 @@ Proved:
 - Guessing reaches the suggested pass mark no more often than the limit. It reaches each lower step
   more often, and each lower score that some guess gets. If no mark is suggested, then none up to full
   marks meets the limit.
-- The ranking has each exercise once, with its own scores.
+- The ranking has each exercise once, with its own scores, share and chance of full marks. None has a
+  larger share than the one above it, or the same share and a better chance of full marks.
 
 Only tested:
 - Reading the quiz and the limit: which spellings are the same word, which words a hint or a group
   stands for, whether reuse is permitted, what a `score` or `choose` line says, and pointing out
   mistakes.
-- Writing the report: the table's rows and running totals, rounding, the exercises' shares and their
-  order, the warning, and using `--limit` in place of the quiz's limit.
+- Writing the report: the table's rows and running totals, rounding, keeping tied exercises in the
+  quiz's order, the warning, and using `--limit` in place of the quiz's limit.
 - That the command finishes without a crash. The proofs are about the runs that do, and say nothing of
   time or memory.
 

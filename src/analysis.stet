@@ -12,6 +12,8 @@ pub data Guessability {
   number: Int,  // The exercise's place in the quiz, from 1.
   scores: Distribution,
   full_marks: Points,
+  share: Fraction,  // How much of the exercise's points a guess gets, on average.
+  chance_of_full_marks: Fraction,
 }
 
 pub data Analysis {
@@ -83,15 +85,16 @@ pub fn analyze(exercises: [Exercise], limit: Fraction) -> Analysis {
   claim is_permutation(result.ranking.map(part => part.number), range_list(1, exercises.size + 1))
   claim every part in result.ranking { part.is_about(exercises) }
 
+  // No exercise is more guessable than the one above it.
+  claim every at in 1..result.ranking.size {
+    not goes_before(result.ranking[at], result.ranking[at - 1])
+  }
+
   var parts = List<Guessability>()
   for index, exercise in exercises {
     invariant every at, part in parts { part.number == at + 1 and part.is_about(exercises) }
 
-    parts.push(Guessability {
-      number: index + 1,
-      scores: exercise.scores(),
-      full_marks: exercise.full_marks(),
-    })
+    parts.push(Guessability(index + 1, exercise))
   }
 
   scores = distribution.combine(parts.map(part => part.scores))
@@ -116,28 +119,76 @@ pub fn analyze(exercises: [Exercise], limit: Fraction) -> Analysis {
     }
   }
 
-  parts.sort_with(is_more_guessable)
-  Analysis { scores, full_marks, step, pass_mark: mark, ranking: parts }
+  Analysis { scores, full_marks, step, pass_mark: mark, ranking: rank(parts) }
 }
 
 pub spec fn Guessability.is_about(self, exercises: [Exercise]) -> Bool {
   exercise = exercises.get(@number - 1) else return false
-  @scores.describes(exercise.guesses()) and @full_marks == exercise.perfect_score()
+  @describes(exercise)
 }
 
-// How much of the exercise's points a guess gets, on average.
-pub fn Guessability.share(self) -> Fraction {
-  average = @scores.average()
-  Fraction {
-    numerator: average.numerator.mul(nat(100)),
-    denominator: average.denominator.mul(nat(@full_marks.units)),
+// The share is the points that all the guesses get, out of those that they could have got.
+pub spec fn Guessability.describes(self, exercise: Exercise) -> Bool {
+  guesses = exercise.guesses()
+  @scores.describes(guesses)
+    and @full_marks == exercise.perfect_score()
+    and @share.numerator.value() == guesses.sum(got => got.units)
+    and @share.denominator.value() == guesses.size * @full_marks.units
+    and @chance_of_full_marks.numerator.value() == guesses.count(got => got >= @full_marks)
+    and @chance_of_full_marks.denominator.value() == guesses.size
+}
+
+fn Guessability.new(number: Int, exercise: Exercise) -> Guessability {
+  claim result.number == number and result.describes(exercise)
+
+  scores = exercise.scores()
+  full_marks = exercise.full_marks()
+  proof distribution.chances_count_guesses(scores, exercise.guesses(), full_marks)
+  proof distribution.hundredths_add_up_guesses(scores, exercise.guesses())
+  share = Fraction {
+    numerator: scores.points_in_hundredths(),
+    denominator: scores.total.mul(nat(full_marks.units)),
   }
+
+  chance_of_full_marks = scores.chance_to_reach(full_marks)
+  Guessability { number, scores, full_marks, share, chance_of_full_marks }
 }
 
-pub fn Guessability.chance_of_full_marks(self) -> Fraction { @scores.chance_to_reach(@full_marks) }
+// The first has a larger share, or else the same share and a better chance of full marks.
+pub spec fn goes_before(a: Guessability, b: Guessability) -> Bool {
+  a.share.is_above(b.share)
+    or (not b.share.is_above(a.share) and a.chance_of_full_marks.is_above(b.chance_of_full_marks))
+}
+
+// Puts each part below all those that it doesn't go before, so ties stay in the quiz's order. The
+// claims of `sort_with` can't be used here, since they need a comparison that never panics.
+fn rank(parts: [Guessability]) -> List<Guessability> {
+  claim is_permutation(result, parts)
+  claim every at in 1..result.size { not goes_before(result[at], result[at - 1]) }
+
+  var ranking = List<Guessability>()
+  for done, part in parts {
+    invariant is_permutation(ranking, parts[..done])
+    invariant every at in 1..ranking.size { not goes_before(ranking[at], ranking[at - 1]) }
+
+    var place = ranking.size
+    while place > 0 and is_more_guessable(part, ranking[place - 1]) {
+      invariant 0 <= place <= ranking.size
+      invariant place == ranking.size or goes_before(part, ranking[place])
+
+      place -= 1
+    }
+
+    ranking.insert(place, part)
+  }
+
+  ranking
+}
 
 fn is_more_guessable(a: Guessability, b: Guessability) -> Bool {
-  by_share = a.share().compare(b.share())
+  claim result == goes_before(a, b)
+
+  by_share = a.share.compare(b.share)
   if by_share != 0 { return by_share > 0 }
-  a.chance_of_full_marks().compare(b.chance_of_full_marks()) > 0
+  a.chance_of_full_marks.compare(b.chance_of_full_marks) > 0
 }

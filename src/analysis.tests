@@ -23,5 +23,5 @@ test "exercises are ranked by their share, then by the chance of full marks, the
   analysis = analyzed("{four}; score: 9 per right; {three}; {one_of_three}; {three}")
   expect analysis.full_marks == 43
   expect analysis.ranking.map(part => part.number) == [3, 2, 4, 1]
-  expect analysis.ranking.map(part => part.share().exact()) == ["1/3", "1/3", "1/3", "1/4"]
+  expect analysis.ranking.map(part => part.share.exact()) == ["1/3", "1/3", "1/3", "1/4"]
 }

@@ -192,12 +192,18 @@ pub spec fn Distribution.hundredths(self) -> Int {
   @ways.entry_list().sum(entry => entry.value.value() * entry.key.units)
 }
 
+pub fn Distribution.points_in_hundredths(self) -> Nat {
+  claim result.value() == @hundredths()
+
+  var hundredths = Nat.zero()
+  for score, count in @ways { hundredths = hundredths.add(count.mul(nat(score.units))) }
+  hundredths
+}
+
 // The average score, in points.
 pub fn Distribution.average(self) -> Fraction {
   claim result.numerator.value() == @hundredths()
     and result.denominator.value() == @total.value() * 100
 
-  var hundredths = Nat.zero()
-  for score, count in @ways { hundredths = hundredths.add(count.mul(nat(score.units))) }
-  Fraction { numerator: hundredths, denominator: @total.mul(nat(100)) }
+  Fraction { numerator: @points_in_hundredths(), denominator: @total.mul(nat(100)) }
 }

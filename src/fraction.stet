@@ -15,8 +15,14 @@ pub fn Fraction.new(numerator: Int, denominator: Int) -> Fraction {
   Fraction { numerator: nat(numerator), denominator: nat(denominator) }
 }
 
+pub spec fn Fraction.is_above(self, other: Fraction) -> Bool {
+  @numerator.value() * other.denominator.value() > other.numerator.value() * @denominator.value()
+}
+
 // Returns -1, 0 or 1, as this fraction is less than, equal to or greater than the other.
 pub fn Fraction.compare(self, other: Fraction) -> Int {
+  claim (result > 0) == @is_above(other) and (result < 0) == other.is_above(self)
+
   @numerator.mul(other.denominator).compare(other.numerator.mul(@denominator))
 }
 

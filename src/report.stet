@@ -92,9 +92,9 @@ fn ranking(quiz: Quiz, results: Analysis, style: Style) -> Text {
   for part in results.ranking {
     rows.push([
       "{part.number}. {quiz.exercises[part.number - 1].title}",
-      style.chance(part.share()),
+      style.chance(part.share),
       "{style.average(part.scores)} of {show(part.full_marks)}",
-      style.chance(part.chance_of_full_marks()),
+      style.chance(part.chance_of_full_marks),
       part.scores.total.decimal().with_commas(),
     ])
   }
