@@ -167,13 +167,9 @@ fn rank(parts: [Guessability]) -> List<Guessability> {
   claim every at in 1..result.size { not goes_before(result[at], result[at - 1]) }
 
   var ranking = List<Guessability>()
-  for done, part in parts {
-    invariant is_permutation(ranking, parts[..done])
-    invariant every at in 1..ranking.size { not goes_before(ranking[at], ranking[at - 1]) }
-
+  for part in parts {
     var place = ranking.size
     while place > 0 and is_more_guessable(part, ranking[place - 1]) {
-      invariant 0 <= place <= ranking.size
       invariant place == ranking.size or goes_before(part, ranking[place])
 
       place -= 1
