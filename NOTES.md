@@ -9,6 +9,20 @@
   scoring rules have them. The mark may be a score that no guess gets exactly.
 - **Can a blank have two right answers, or a sentence two right orders?** We say no. If a tutor
   accepts others, guessing scores more than we report.
+- **Should an exercise that's too large to count be refused?** We set no limit, since the spec has
+  none. So a 28-word sentence with agreement hints takes over 4 GB in its first 20 seconds, and
+  prints nothing meanwhile. A limit would stop that, but also some quizzes that finish today.
+- **Does `only after la: casa` mean that something has to follow `la`?** We say no, so `la casa es
+  roja` has 12 guesses, 6 of which end in `la`. Otherwise it would be twice as easy to guess.
+- **Does a capital or a full stop give away a piece's place?** We say only if the tutor writes that
+  hint. Without it, guessing scores more than we report.
+- **Should there be a warning when hints rule out all of a selection's wrong options?** We give none.
+  With two right options left, we report a chance of 1 in 3, though ticking both always works.
+- **Should a list with no `|` be questioned?** We take `right: a, b` as one option, and a Japanese
+  sentence with no spaces as one piece, since an item may have a comma. Only the report's full marks
+  and number of guesses show the slip.
+- **Is a stray zero-width joiner or non-joiner part of a Latin word?** We say yes, as in Persian. So
+  one that's pasted into a copy of `el` makes it a different word.
 
 ## Rules that must always hold
 1. A word bank answer is never reused, unless the exercise permits it.
@@ -33,7 +47,7 @@
 - A blank's answer is what follows its last `=`.
 - A hint that rules out a right answer is a mistake, so full marks can always be guessed.
 - An unknown key, a setting given twice, an option listed twice in a selection, and an exercise
-  that's worth nothing are mistakes too. Only the first mistake is reported.
+  that's worth nothing are mistakes too. Only one mistake is reported.
 - The bands of a score go from fewest mistakes to most, and each is worth less than the one before.
 - A number in a `score` line is at most 1,000,000 points.
 - A student passes with the pass mark or more, and a chance that equals the limit meets it.

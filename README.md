@@ -43,7 +43,8 @@ of guessing them all.
 
 `title` and `limit` are optional, and go first. The limit is how often guessing may pass, as `5%`
 (the default) or `1 in 20`. Each exercise starts with its kind and a title. Indenting is optional,
-`|` separates the items of a list, and a line that starts with `#` is a comment.
+`|` separates the items of a list, and a line that starts with `#` is a comment. A comment can't go
+at the end of another line.
 
 | Exercise | Line | Meaning |
 |-|-|-|
@@ -66,6 +67,8 @@ of guessing them all.
 | an ordering | `only after la: …`, `not after la: …` | what comes straight after that word or group, unless it's last |
 | a selection | `only: …`, `not: …` | the options |
 
+An `after` hint doesn't stop its word from going last. For an article, add `not last: la` too.
+
 ### Partial credit
 | Line | Meaning |
 |-|-|
@@ -77,12 +80,18 @@ of guessing them all.
 Points have up to two decimal places, and an exercise never scores below zero.
 
 ## How long it takes
-Ordinary quizzes take a fraction of a second. So do 300 matches with no hints, 40 blanks with gender
-and plural hints, and a sentence of 20 words. Two unusual kinds of exercise take two or three times
-the time and memory for each extra word, so split one that's larger than these:
+Most quizzes take a fraction of a second. So do 300 matches with no hints, 40 blanks with gender and
+plural hints, and a sentence of 100 different words with no hints. Some kinds of exercise take two or
+three times the time and memory for each extra word. Nothing stops one that's too large, so press
+Ctrl-C, and split one that's larger than these:
+- A long sentence with `after` hints. With one for each article and preposition, 20 words take half a
+  second, and 24 take 7 seconds and 1.4 GB. With a different hint after every word, 18 take 9 seconds.
+- Many groups that only some blanks name. With six groups and a few single words ruled out, 30 blanks
+  mostly take under a second, and 40 can take over 8 seconds.
 - Many unrelated words ruled out in every blank. With 9 in each, 18 blanks take a second, and 22 take
   25 seconds and 1.4 GB. With just 3 in each, chosen at random, 40 blanks take over 100 seconds.
 - Many different words that are repeated. Ten pairs take under a second, and 13 take 10 seconds.
+  Ten words with three copies each take 5 seconds.
 
 ## What's proved, and what isn't
 The proofs start from a quiz that has been read, with its words numbered and its hints worked out, and
@@ -118,6 +127,7 @@ Only tested:
 
 For those, the tests draw hundreds of small quizzes as text, with groups, hints and scoring rules, mark
 every sheet in a separate, plain way, and compare each line of the report. They also add mistakes to
-drawn exercises, damage the example quiz, and run large quizzes whose answers are known.
+drawn exercises, leave out each line break, try every invisible character, damage the example quiz,
+and run large quizzes whose answers are known.
 
 Checked on every run: no count of guesses comes out negative.
