@@ -1,28 +1,12 @@
 # Notes
 
 ## Open questions about the spec
-- **Is every sensible guess equally likely?** We say yes, and a guess is what's written on the
-  answer sheet. So a bank of `el | el | la` gives one blank two guesses, and not three. A student
-  who draws tiles from a hat would write `el` more often than that.
-- **Does a guesser ever leave a blank empty?** We say no, even when wrong answers cost points.
-- **Which pass marks are there to choose from?** We take whole points, or finer steps if the
-  scoring rules have them. The mark may be a score that no guess gets exactly.
-- **Can a blank have two right answers, or a sentence two right orders?** We say no. If a tutor
-  accepts others, guessing scores more than we report.
 - **Should an exercise that's too large to count be refused?** We set no limit, since the spec has
   none. So a 28-word sentence with agreement hints takes over 4 GB in its first 20 seconds, and
   prints nothing meanwhile. A limit would stop that, but also some quizzes that finish today.
-- **Does `only after la: casa` mean that something has to follow `la`?** We say no, so `la casa es
-  roja` has 12 guesses, 6 of which end in `la`. Otherwise it would be twice as easy to guess.
-- **Does a capital or a full stop give away a piece's place?** We say only if the tutor writes that
-  hint. Without it, guessing scores more than we report.
-- **Should there be a warning when hints rule out all of a selection's wrong options?** We give none.
-  With two right options left, we report a chance of 1 in 3, though ticking both always works.
 - **Should a list with no `|` be questioned?** We take `right: a, b` as one option, and a Japanese
   sentence with no spaces as one piece, since an item may have a comma. Only the report's full marks
   and number of guesses show the slip.
-- **Is a stray zero-width joiner or non-joiner part of a Latin word?** We say yes, as in Persian. So
-  one that's pasted into a copy of `el` makes it a different word.
 
 ## Rules that must always hold
 1. A word bank answer is never reused, unless the exercise permits it.
@@ -34,13 +18,20 @@
 7. A mistake in my quiz file is pointed out, and never turned into a wrong number.
 
 ## Other rules
+- Each distinct answer sheet is equally likely. So a bank of `el | el | la` gives one blank two
+  guesses, and not three.
+- A guesser leaves no blank empty, even when wrong answers cost points.
+- A blank has one right answer, and a sentence one right order.
+- An `after` hint lets its word go last. So with `only after la: casa`, `la casa es roja` has 12
+  guesses, 6 of which end in `la`.
+- A capital or a full stop is a hint only if the tutor writes that hint.
 - Words are identical if they're spelled the same, however their accents, spaces, apostrophes,
   hyphens and ligatures were typed. Capitals and punctuation count, so `El` isn't `el`, and `pan.`
   isn't `pan`. The wide bar `｜` separates items as `|` does.
 - Invisible characters, such as zero-width spaces, soft hyphens and direction marks, are ignored.
-  Those that shape their neighbors count as spelling: the zero-width joiner and non-joiner, the
-  selectors of Mongolian and Han forms, and the tags in a flag. A control character is a mistake,
-  except in a title or a comment.
+  Those that shape their neighbors count as spelling, even in a Latin word: the zero-width joiner
+  and non-joiner, the selectors of Mongolian and Han forms, and the tags in a flag. A control
+  character is a mistake, except in a title or a comment.
 - Any line break ends a line, including a lone carriage return and a word processor's soft break.
 - A line is a mistake if it would also make sense as two, as in `- 1 = el - 2 = la`. So is a comment
   at the end of a line. In a title, `#` is just text.
@@ -52,8 +43,9 @@
 - A number in a `score` line is at most 1,000,000 points.
 - A student passes with the pass mark or more, and a chance that equals the limit meets it.
 - The marks go up in the largest step that divides one point and every amount in the scoring rules.
+  The pass mark may be a score that no guess gets exactly.
 - The table lists only the scores that some guess gets. Percentages are rounded half up, so they may
   not add up to 100, but a chance that's neither 0 nor 1 is never shown as 0.00% or 100.00%.
 - Exercises with the same share are ranked by their chance of full marks, and then in the quiz's order.
-- The report warns of a selection in which ticking every sensible option gets full marks, although
-  some of them are wrong.
+- The report warns of a selection in which ticking every sensible option is allowed and gets full
+  marks, whether or not any of them is wrong. Its chances are still those of a random guess.
