@@ -39,7 +39,8 @@ Its report ends:
     1. Endings            38.89%  1.17 of 3       8.33%       12
 
 *Share* is how much of an exercise's points a guess gets on average, and *Full marks* is the chance
-of guessing them all.
+of guessing them all. The report also warns of any selection in which a student may tick every
+sensible option, and gets full marks for it.
 
 `title` and `limit` are optional, and go first. The limit is how often guessing may pass, as `5%`
 (the default) or `1 in 20`. Each exercise starts with its kind and a title. Indenting is optional,

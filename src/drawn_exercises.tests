@@ -308,9 +308,7 @@ fn draw_selection(edit rng: Rng, options: [Text]) -> Drawn {
     full_marks,
     amounts: rule.amounts(),
     bad_hints,
-    pays_to_tick_all: sensible != right
-      and sheets.has(sensible)
-      and rule.mark_ticks(sensible, right) == full_marks,
+    pays_to_tick_all: sheets.has(sensible) and rule.mark_ticks(sensible, right) == full_marks,
   }
 }
 

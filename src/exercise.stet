@@ -52,14 +52,12 @@ pub fn Exercise.full_marks(self) -> Points {
   })
 }
 
-// Whether a student can be sure of full marks by ticking wrong options along with the right ones.
-// The chances assume a random guess, so they hide this.
+// Whether a student can be sure of full marks by ticking every sensible option. The chances assume
+// a random guess, so they hide this.
 pub fn Exercise.rewards_ticking_everything(self) -> Bool {
   :selection(selection) = @task else return false
   everything = Tally { right: selection.right, wrong: selection.wrong }
-  selection.wrong > 0
-    and selection.right + selection.wrong <= selection.most
-    and @credit.score(everything) == @full_marks()
+  selection.right + selection.wrong <= selection.most and @credit.score(everything) == @full_marks()
 }
 
 // What the sensible guesses score.

@@ -79,11 +79,42 @@ test "a drawn quiz keeps its own limit, unless --limit gives another" with scena
 test "the tutor is warned if ticking everything pays" with scenarios {
   fruit = "selection: Fruit\nright: pera | uva\nwrong: mesa\n"
   with_tool(() => {
-    expect run_command("", input: fruit + "score: 1 per right").stdout
+    pays = each("score: 1 per right", "score: 1 per right\nnot: mesa", "not: mesa\nchoose: 2")
+    expect run_command("", input: fruit + pays).stdout
       .ends_with("\nWarning: ticking every sensible option gets full marks in exercise 1.\n")
-    harmless = each("", "score: 1 per right\nchoose: 2", "score: 1 per right\nnot: mesa")
+    harmless = each("", "score: 1 per right\nchoose: 2")
     result = run_command("", input: fruit + harmless)
     expect result.exit_code == 0 and not result.stdout.contains("Warning")
+  })
+}
+
+test "hints that rule out every wrong option bring the warning, and the same numbers"
+    with scenarios {
+  plurals = """
+    selection: Las ___ son rojas
+    right: fresas | cerezas
+    wrong: plátano | limón
+    not: plátano | limón
+    """
+  expected = """
+    Sensible guesses: 3
+    Average score by guessing: 4/3 of 2
+
+    Score  Chance  This or more
+        1     2/3             1  ##############################
+        2     1/3           1/3  ###############
+
+    No pass mark meets your limit of 5%.
+    The chance of guessing even 2 of 2 is 1/3.
+
+    Most guessable first  Share   Average  Full marks  Guesses
+    1. Las ___ son rojas    2/3  4/3 of 2         1/3        3
+
+    Warning: ticking every sensible option gets full marks in exercise 1.
+
+    """
+  with_tool(() => {
+    expect run_command("--exact", input: plurals) == CommandResult { stdout: expected }
   })
 }
 
