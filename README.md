@@ -70,6 +70,14 @@ at the end of another line.
 
 An `after` hint doesn't stop its word from going last. For an article, add `not last: la` too.
 
+A line's name ends at its first colon. So to say what comes after a word that has a colon, put that
+word in a group:
+
+    ordering: Reported speech
+      sentence: Ana dijo: hola
+      group saying: dijo:
+      only after saying: hola
+
 ### Partial credit
 | Line | Meaning |
 |-|-|

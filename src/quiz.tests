@@ -204,6 +204,12 @@ test "hints keep words from following each other" {
   ) == "0:1 2:2 4:1"
 }
 
+test "an `after` hint names a word that has a colon through a group" {
+  expect scores(
+    "ordering: A; sentence: Ana dijo: hola; group saying: dijo:; only after saying: hola"
+  ) == "0:2 1:1 3:1"
+}
+
 test "mistakes in an ordering" {
   expect mistake("{sentence}; not after El: gato")
     == "line 3: this hint rules out `gato`, which is a right answer"
