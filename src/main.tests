@@ -118,6 +118,17 @@ test "hints that rule out every wrong option bring the warning, and the same num
   })
 }
 
+test "options that are separated by commas are pointed out" with scenarios {
+  with_tool(() => {
+    fruits = "selection: Fruits\nright: manzana, pera\nwrong: mesa, silla, libro\n"
+    expect run_command("", input: fruits) == CommandResult {
+      exit_code: 1,
+      stderr: "guessing: line 2: a comma doesn't separate options. Separate them by `|`, "
+        + "or end the line with `|` if it's one option\n",
+    }
+  })
+}
+
 test "each way to fail" with scenarios {
   with_tool(() => {
     expect run_command("", input: "matching: A\n- dog")
