@@ -256,6 +256,26 @@ test "a bad hint, a repeated setting or a misspelled key is pointed out, in any 
   }
 }
 
+test "commas in place of bars never change the numbers of a drawn bank or selection unnoticed" {
+  var rng = random.new(each(0..300))
+  drawn = draw_exercise(edit rng)
+  if drawn.heading == "ordering" { return }
+  lines = ["{drawn.heading}: A"] + drawn.lines
+  meant = scores(lines.join("\n"))
+  for comma in [", ", ",", "，", "、"] {
+    for keys in ["right wrong", "words", "only not", "group", "right wrong words only not group"] {
+      text = lines.map(line => with_commas(line, keys, comma)).join("\n")
+      if mistake(text) == "no mistake" { expect (text, scores(text)) == (text, meant) }
+    }
+  }
+}
+
+// Retypes the line's list with no bars, if it starts with one of the keys.
+fn with_commas(line: Str, keys: Str, comma: Str) -> Text {
+  if not keys.words().any(key => line.starts_with(key)) { return line }
+  line.trim_suffix(" |").replace(" | ", comma)
+}
+
 // The lines of a quiz with its settings and two exercises.
 fn draw_lines(seed: Int) -> List<Text> {
   var rng = random.new(seed), lines: List<Text> = ["title: A", "limit: 1%"]
