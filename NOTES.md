@@ -4,9 +4,8 @@
 - **Should an exercise that's too large to count be refused?** We set no limit, since the spec has
   none. So a 28-word sentence with agreement hints takes over 4 GB in its first 20 seconds, and
   prints nothing meanwhile. A limit would stop that, but also some quizzes that finish today.
-- **Should a list with no `|` be questioned?** We take `right: a, b` as one option, and a Japanese
-  sentence with no spaces as one piece, since an item may have a comma. Only the report's full marks
-  and number of guesses show the slip.
+- **Should a sentence with no `|` be questioned?** We take a Japanese sentence with no spaces as one
+  piece. Only the report's full marks and number of guesses show the slip.
 
 ## Rules that must always hold
 1. A word bank answer is never reused, unless the exercise permits it.
@@ -35,6 +34,8 @@
 - Any line break ends a line, including a lone carriage return and a word processor's soft break.
 - A line is a mistake if it would also make sense as two, as in `- 1 = el - 2 = la`. So is a comment
   at the end of a line. In a title, `#` is just text.
+- That goes for a list of options too, so `wrong: a | choose: 1` and `wrong: a | # easy` are
+  mistakes. But a `#` after a bar starts an option if no space follows it, or if another bar does.
 - A blank's answer is what follows its last `=`.
 - A hint that rules out a right answer is a mistake, so full marks can always be guessed.
 - An unknown key, a setting given twice, an option listed twice in a selection, and an exercise

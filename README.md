@@ -53,8 +53,13 @@ at the end of another line.
 | | `words: a \| a \| b` | The whole bank, with any spare words and copies. Without it, the bank has one word for each blank: its answer. |
 | | `reuse: yes` | Any word may be used any number of times. |
 | `ordering:` | `sentence: El gato come` | The right order. It's cut at each `\|`, or at spaces if it has none. |
-| `selection:` | `right: a \| b` and `wrong: c \| d` | The options. |
+| `selection:` | `right: a \| b` and `wrong: c \| d` | The options. Either list may end with a `\|`, which adds no option. |
 | | `choose: 2` or `choose: 1 to 3` | How many to tick. Without it, at least one. |
+
+A comma doesn't separate options. If neither `right` nor `wrong` has a `|`, a comma in either (`,`,
+`，` or `、`) is a mistake. For one option that has a comma, end its line with a bar, as in
+`right: Sí, claro |`. Commas aren't questioned once either list has a bar, so `right: a, b` beside
+`wrong: c | d` is one right option.
 
 ### Hints
 `only` keeps just the words that it lists, and `not` rules them out. Every hint applies, so

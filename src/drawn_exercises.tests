@@ -275,6 +275,10 @@ fn draw_selection(edit rng: Rng, options: [Text]) -> Drawn {
     "wrong: {options[right.size..].join(" | ")}",
   ]
 
+  // Either list may end with a bar, and one has to if a comma could be taken for a separator.
+  needs_bar = options.size == 2 and options.any(option => option.has(','))
+  if needs_bar or rng.below(3) == 0 { body[rng.below(2)] += " |" }
+
   var sensible = copy options, bad_hints = List<Text>()
   for _ in 0..rng.below(5) {
     hint = names.draw_hint(edit rng)

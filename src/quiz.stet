@@ -16,7 +16,7 @@ pub fn read(bytes: [u8]) -> Quiz {
   run_on.check(file.settings, is_valid)
   for section in file.sections { run_on.check([section.heading] + section.lines, is_valid) }
 
-  quiz = read_outline(file)
+  quiz = read_outline(file, check_separators)
   if quiz.exercises.is_empty() {
     fail Mistake { line: none, message: "the quiz has no exercises" }
   }
@@ -24,23 +24,32 @@ pub fn read(bytes: [u8]) -> Quiz {
   quiz
 }
 
+// Two lines that were typed as one are still two if the first lacks its bars.
 fn is_valid(file: Outline) -> Bool {
-  _ = read_outline(file) catch Mistake(_) { return false }
+  _ = read_outline(file, _ => {}) catch Mistake(_) { return false }
   true
 }
 
-fn read_outline(file: Outline) -> Quiz {
+fn read_outline(file: Outline, check: fn(Section) fails Mistake) -> Quiz {
   check_keys(file.settings, ["title", "limit"])
   Quiz {
     title: setting(file.settings, "title").map(line => line.value),
     limit: read_limit(file.settings),
-    exercises: file.sections.map(section => read_exercise(section)),
+    exercises: file.sections.map(section => {
+      check(section)
+      read_exercise(section)
+    }),
   }
 }
 
 fn read_limit(settings: [Line]) -> Limit {
   line = setting(settings, "limit") else return Limit.usual()
   Limit.read(line.value) else fail line.mistake("the limit {expected_limit}")
+}
+
+// Refuses a list that looks like several items, but would be read as one.
+fn check_separators(section: Section) {
+  if section.kind is :selection { read_selection.check_commas(section) }
 }
 
 fn read_exercise(section: Section) -> Exercise {

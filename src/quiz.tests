@@ -178,6 +178,44 @@ test "mistakes in a selection" {
     .starts_with("line 4: this has to allow")
 }
 
+test "a comma is a mistake if neither list of options has a bar" {
+  comma = each(",", ", ", "，", "、")
+  expect mistake("selection: A; right: a{comma}b; wrong: c").starts_with("line 2: a comma")
+  expect mistake("selection: A; right: a; wrong: b{comma}c").starts_with("line 3: a comma")
+
+  // It's the cause of these other mistakes, and a bar in a hint doesn't excuse it.
+  expect mistake("selection: A; right: a{comma}b; wrong: c; {each("choose: 2", "only: a | b")}")
+    .starts_with("line 2: a comma")
+}
+
+test "an option may have a comma once either list has a bar" {
+  start = "selection: Accepting, politely; choose: 1"
+  expect scores("{start}; right: Sí, claro |; wrong: No, gracias") == "0:1 1:1"
+  expect scores("{start}; right: Sí, claro; wrong: No, gracias｜") == "0:1 1:1"
+  expect scores("{start}; right: Sí, claro; wrong: Nunca | No, gracias") == "0:2 1:1"
+}
+
+test "only a list of options may end with a bar, and only with one" {
+  expect scores("selection: A; right: pera | uva |; wrong: mesa | silla | gato|") == scores(fruit)
+  empty = "there's a `|` with no word beside it"
+  expect mistake("selection: A; right: {each("|", "a ||", "a | |", "| a", "a | | b |")}; wrong: c")
+    == "line 2: {empty}"
+  expect mistake("{fruit}; not: gato |") == "line 4: {empty}"
+  expect mistake("matching: A; - 1 = a; words: a | b |") == "line 3: {empty}"
+}
+
+test "after a bar, an option may start with #, but a comment or another line is pointed out" {
+  expect scores("selection: A; right: @; wrong: & | {each("#5 | $", "# | $", "$ | #")}; choose: 1")
+    == "0:3 1:1"
+  rest = each("# check this", "choose: 1")
+  expect mistake("selection: A; right: a; wrong: b, c | {rest}")
+    .starts_with("line 3: `{rest}` looks")
+}
+
+test "a bar in a comment doesn't make options of it" {
+  expect mistake("selection: A; right: a, b; wrong: c # or d | e").starts_with("line 3: `# or d")
+}
+
 const sentence = "ordering: A; sentence: El gato come pan."
 
 test "a sentence gets credit for each piece in its place" {

@@ -7,8 +7,8 @@ import ./vocabulary { Vocabulary }
 
 pub fn read(section: Section) -> Exercise {
   check_keys(section.lines, ["right", "wrong", "only", "not", "group NAME", "choose", "score"])
-  right = section.required("right").items()
-  options = right + section.required("wrong").items()
+  right = read_options(section.required("right"))
+  options = right + read_options(section.required("wrong"))
   vocabulary = Vocabulary(options, section.lines)
   if vocabulary.copies.find_where(copies => copies > 1) is some(repeated) {
     fail section.heading.mistake("`{vocabulary.words[repeated]}` is an option twice")
@@ -26,6 +26,25 @@ pub fn read(section: Section) -> Exercise {
     title: section.heading.value,
     task: :selection(Selection { right: right.size, wrong, fewest, most }),
     credit: score_line.read(section.lines) else :per_answer(1, 1),
+  }
+}
+
+// The list may end with one bar, which adds no option.
+fn read_options(line: Line) -> List<Text> {
+  Line { ..line, value: line.value.trim_suffix("|") }.items()
+}
+
+// An option may have a comma, but only a bar shows that the tutor knows how to separate options.
+pub fn check_commas(section: Section) {
+  lists = section.lines.filter(line => line.key is "right" | "wrong")
+  if lists.any(line => line.value.has('|')) { return }
+  for line in lists {
+    if line.value.chars.any(c => c is ',' | '，' | '、') {
+      fail line.mistake(
+        "a comma doesn't separate options. Separate them by `|`, "
+          + "or end the line with `|` if it's one option"
+      )
+    }
   }
 }
 

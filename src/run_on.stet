@@ -24,8 +24,9 @@ fn cut_in_two(line: Line, space: Int) -> List<Line>? {
   first = Line { ..line, value: line.value[..space] }
   rest = line.value[space + 1..]
   if rest.starts_with("#") {
-    // A title such as `Quiz #3` changes no number.
-    return if line.is_title() { none } else { [first] }
+    // A title such as `Quiz #3` changes no number. After a bar, `#5` and `# | b` are more items.
+    is_item = first.value.ends_with("|") and (not rest.starts_with("# ") or rest.has('|'))
+    return if line.is_title() or is_item { none } else { [first] }
   }
 
   second = outline.read_line(line.number, rest) catch Mistake(_) { return none }
