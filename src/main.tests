@@ -129,6 +129,17 @@ test "options that are separated by commas are pointed out" with scenarios {
   })
 }
 
+test "a sentence that wasn't cut is pointed out" with scenarios {
+  with_tool(() => {
+    expect run_command("", input: "ordering: Introductions\nsentence: 私は学生です\n")
+      == CommandResult {
+        exit_code: 1,
+        stderr: "guessing: line 2: this sentence is just one piece, so every guess would be right. "
+          + "Separate the pieces by `|`\n",
+      }
+  })
+}
+
 test "each way to fail" with scenarios {
   with_tool(() => {
     expect run_command("", input: "matching: A\n- dog")
