@@ -308,6 +308,19 @@ test "commas in place of bars never change the numbers of a drawn bank or select
   }
 }
 
+test "a drawn sentence has a piece for each word or is refused, whatever joins its words" {
+  var rng = random.new(each(0..300))
+  drawn = draw_exercise(edit rng)
+  line = drawn.lines.first_where(line => line.starts_with("sentence: ")) else return
+  words = line.trim_prefix("sentence: ").replace("|", "").words().list().map(word => copy word)
+  for joint in ["", ",", "、", "・", "/", "\u{200b}", "\u{3000}", " ", "|"] {
+    text = "ordering: A\nsentence: {words.join(joint)}"
+    if mistake(text) == "no mistake" {
+      expect (text, read(text).exercises[0].full_marks().units) == (text, 100 * words.size)
+    }
+  }
+}
+
 // Retypes the line's list with no bars, if it starts with one of the keys.
 fn with_commas(line: Str, keys: Str, comma: Str) -> Text {
   if not keys.words().any(key => line.starts_with(key)) { return line }
