@@ -4,8 +4,6 @@
 - **Should an exercise that's too large to count be refused?** We set no limit, since the spec has
   none. So a 28-word sentence with agreement hints takes over 4 GB in its first 20 seconds, and
   prints nothing meanwhile. A limit would stop that, but also some quizzes that finish today.
-- **Should a sentence with no `|` be questioned?** We take a Japanese sentence with no spaces as one
-  piece. Only the report's full marks and number of guesses show the slip.
 
 ## Rules that must always hold
 1. A word bank answer is never reused, unless the exercise permits it.

@@ -52,7 +52,7 @@ at the end of another line.
 | `matching:` or `word bank:` | `- prompt = answer` | A blank. |
 | | `words: a \| a \| b` | The whole bank, with any spare words and copies. Without it, the bank has one word for each blank: its answer. |
 | | `reuse: yes` | Any word may be used any number of times. |
-| `ordering:` | `sentence: El gato come` | The right order. It's cut at each `\|`, or at spaces if it has none. |
+| `ordering:` | `sentence: El gato come` | The right order. It's cut at each `\|`, or at spaces if it has none, and needs at least two pieces. |
 | `selection:` | `right: a \| b` and `wrong: c \| d` | The options. Either list may end with a `\|`, which adds no option. |
 | | `choose: 2` or `choose: 1 to 3` | How many to tick. Without it, at least one. |
 

@@ -49,7 +49,11 @@ fn read_limit(settings: [Line]) -> Limit {
 
 // Refuses a list that looks like several items, but would be read as one.
 fn check_separators(section: Section) {
-  if section.kind is :selection { read_selection.check_commas(section) }
+  match section.kind {
+    :matching | :word_bank => {}
+    :ordering => read_ordering.check_pieces(section)
+    :selection => read_selection.check_commas(section)
+  }
 }
 
 fn read_exercise(section: Section) -> Exercise {

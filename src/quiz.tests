@@ -248,6 +248,18 @@ test "an `after` hint names a word that has a colon through a group" {
   ) == "0:2 1:1 3:1"
 }
 
+test "a sentence needs two pieces, even if they're the same" {
+  expect mistake("ordering: A; sentence: 私は学生です{each("", "; only first: 私は")}")
+    .starts_with("line 2: this sentence is just one piece")
+  expect scores("ordering: A; sentence: 私は | 学生です") == "0:1 2:1"
+  expect scores("ordering: A; sentence: no no") == "2:1"
+}
+
+test "a comment or another line doesn't give a sentence more pieces" {
+  rest = each("# easy", "score: 2 if all right")
+  expect mistake("ordering: A; sentence: 私は学生です {rest}").starts_with("line 2: `{rest}` looks")
+}
+
 test "mistakes in an ordering" {
   expect mistake("{sentence}; not after El: gato")
     == "line 3: this hint rules out `gato`, which is a right answer"

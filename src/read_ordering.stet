@@ -1,7 +1,7 @@
 // Reads a sentence to put in order. Each place in it is a blank, and its words are the bank.
 import ./board { Blank, Board }
 import ./exercise { Exercise }
-import ./outline { Line, Section, check_keys }
+import ./outline { Line, Section, check_keys, setting }
 import ./score_line
 import ./vocabulary { Vocabulary }
 
@@ -22,12 +22,7 @@ const keys: List<Str> = [
 pub fn read(section: Section) -> Exercise {
   check_keys(section.lines, keys)
   sentence = section.required("sentence")
-  pieces: List<Text> = if sentence.value.has('|') {
-    sentence.items()
-  } else {
-    sentence.value.words().map(word => copy word)
-  }
-
+  pieces = read_pieces(sentence)
   vocabulary = Vocabulary(pieces, section.lines)
   answers = pieces.map(piece => vocabulary.number(sentence, piece))
 
@@ -48,6 +43,19 @@ pub fn read(section: Section) -> Exercise {
     title: section.heading.value,
     task: :each_word_once(Board { copies: vocabulary.copies, blanks, clashes }),
     credit: score_line.read(section.lines) else :per_answer(1, 0),
+  }
+}
+
+fn read_pieces(sentence: Line) -> List<Text> {
+  if sentence.value.has('|') { return sentence.items() }
+  sentence.value.words().map(word => copy word)
+}
+
+pub fn check_pieces(section: Section) {
+  if setting(section.lines, "sentence") is some(sentence) and read_pieces(sentence).size == 1 {
+    fail sentence.mistake(
+      "this sentence is just one piece, so every guess would be right. Separate the pieces by `|`"
+    )
   }
 }
 
