@@ -37,4 +37,58 @@ only after desde: mi | una | el | su | la | los | unas | Ayer
 END
 expect_refusal 'a sentence of 28 words' 5
 
+# Each of these writes one of README.md's slow kinds, with $1 words.
+after_hints() {
+  echo 'ordering: After'
+  echo "sentence: $(seq -s ' ' -f 'w%.0f' "$1")"
+  awk -v n="$1" 'BEGIN {
+    for (i = 1; i < n; i++) printf "only after w%d: w%d | w%d | w%d\n", i, i + 1, i * 7 % n + 1, i * 11 % n + 1
+  }'
+}
+
+some_groups() {
+  echo 'word bank: Groups'
+  for group in $(seq 12); do echo "group g$group: $(seq -s ' | ' -f 'w%.0f' "$group" 12 "$1")"; done
+  awk -v n="$1" 'BEGIN {
+    for (i = 1; i <= n; i++) {
+      printf "- prompt = w%d\n", i
+      if (i % 5 < 3) printf "only: g%d\n", (i - 1) % 12 + 1
+      else printf "not: w%d\n", (i + i * i % (n - 1)) % n + 1
+    }
+  }'
+}
+
+unrelated_words() {
+  echo 'word bank: Unrelated'
+  awk -v n="$1" 'BEGIN {
+    for (i = 1; i <= n; i++) {
+      printf "- prompt = w%d\n", i
+      for (hint = 0; hint < 9; hint++) {
+        drawn = (drawn * 75 + 74) % 65537
+        printf "not: w%d\n", (i + drawn % (n - 1)) % n + 1
+      }
+    }
+  }'
+}
+
+repeated_words() {
+  half=$(seq -s ' ' -f 'w%.0f' $(($1 / 2)))
+  printf 'ordering: Repeated\nsentence: %s %s\n' "$half" "$half"
+}
+
+for size in ${SIZES:-100 100000}; do
+  for kind in after_hints some_groups unrelated_words repeated_words; do
+    "$kind" "$size" > quiz
+    expect_refusal "$kind $size" 1
+  done
+done
+
+# The first is named, whether it's too large to count or even to read.
+{ repeated_words 1000; repeated_words 100000; } > quiz
+expect_refusal 'large, and then huge' 1
+{ repeated_words 4; repeated_words 100000; repeated_words 1000; } > quiz
+expect_refusal 'small, huge and large' 3
+{ repeated_words 4; repeated_words 1000; repeated_words 2000; } > quiz
+expect_refusal 'small, large and larger' 3
+
 exit "$failed"
