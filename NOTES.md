@@ -1,9 +1,9 @@
 # Notes
 
 ## Open questions about the spec
-- **Should an exercise that's too large to count be refused?** We set no limit, since the spec has
-  none. So a 28-word sentence with agreement hints takes over 4 GB in its first 20 seconds, and
-  prints nothing meanwhile. A limit would stop that, but also some quizzes that finish today.
+- **Is `wrong: a | choose: 1` two options, or two lines typed as one?** Now that a list may end with a
+  bar, it makes sense as two lines, and so does `wrong: a | # easy`. We refuse both, by rule 7,
+  although they used to be counted with a stray option.
 
 ## Rules that must always hold
 1. A word bank answer is never reused, unless the exercise permits it.
@@ -13,6 +13,9 @@
 5. Guessing reaches the suggested pass mark no more often than my limit, and no lower mark would do.
 6. If no pass mark meets my limit, I'm told so, and only then.
 7. A mistake in my quiz file is pointed out, and never turned into a wrong number.
+8. If I get a report, it counts every exercise exactly. Nothing is estimated or left out to fit the
+   limit on an exercise's size.
+9. The same quiz is counted, or refused, every time and on every computer.
 
 ## Other rules
 - Each distinct answer sheet is equally likely. So a bank of `el | el | la` gives one blank two
@@ -32,12 +35,13 @@
 - Any line break ends a line, including a lone carriage return and a word processor's soft break.
 - A line is a mistake if it would also make sense as two, as in `- 1 = el - 2 = la`. So is a comment
   at the end of a line. In a title, `#` is just text.
-- That goes for a list of options too, so `wrong: a | choose: 1` and `wrong: a | # easy` are
-  mistakes. But a `#` after a bar starts an option if no space follows it, or if another bar does.
+- A `#` after a bar starts an option, and not a comment, if no space follows it or another bar does.
 - A blank's answer is what follows its last `=`.
 - A hint that rules out a right answer is a mistake, so full marks can always be guessed.
 - An unknown key, a setting given twice, an option listed twice in a selection, and an exercise
   that's worth nothing are mistakes too. Only one mistake is reported.
+- An exercise that's too large even to read is refused before its own mistakes, or later ones, are
+  looked for. Otherwise mistakes come first, and nothing is counted until there are none.
 - The bands of a score go from fewest mistakes to most, and each is worth less than the one before.
 - A number in a `score` line is at most 1,000,000 points.
 - A student passes with the pass mark or more, and a chance that equals the limit meets it.

@@ -11,8 +11,8 @@ the lowest pass mark that guessing rarely reaches, and the most guessable exerci
 
 `--limit` overrides the quiz's own limit, and `--exact` prints fractions in place of rounded
 percentages. With no file, it reads standard input. It exits with 0 after a report, even if no pass
-mark will do, 1 for a mistake in the quiz, 2 for a bad option or an unreadable file, and 3 if it
-couldn't print.
+mark will do, 1 for a mistake in the quiz or an exercise that's too large, 2 for a bad option or an
+unreadable file, and 3 if it couldn't print.
 
 ## Writing a quiz
 A quiz is a UTF-8 text file, such as [examples/market.quiz](examples/market.quiz) or this:
@@ -93,24 +93,36 @@ word in a group:
 
 Points have up to two decimal places, and an exercise never scores below zero.
 
-## How long it takes
+## How large an exercise can be
 Most quizzes take a fraction of a second. So do 300 matches with no hints, 40 blanks with gender and
-plural hints, and a sentence of 100 different words with no hints. Some kinds of exercise take two or
-three times the time and memory for each extra word. Nothing stops one that's too large, so press
-Ctrl-C, and split one that's larger than these:
-- A long sentence with `after` hints. With one for each article and preposition, 20 words take half a
-  second, and 24 take 7 seconds and 1.4 GB. With a different hint after every word, 18 take 9 seconds.
-- Many groups that only some blanks name. With six groups and a few single words ruled out, 30 blanks
-  mostly take under a second, and 40 can take over 8 seconds.
-- Many unrelated words ruled out in every blank. With 9 in each, 18 blanks take a second, and 22 take
-  25 seconds and 1.4 GB. With just 3 in each, chosen at random, 40 blanks take over 100 seconds.
-- Many different words that are repeated. Ten pairs take under a second, and 13 take 10 seconds.
-  Ten words with three copies each take 5 seconds.
+plural hints, and a sentence of 100 different words with no hints. But some kinds of exercise take two
+or three times the work for each extra word.
+
+So there's one limit: **an exercise may take 4 billion steps of arithmetic** to read, and as many to
+count. That's up to about 10 seconds and 2 GB on a recent computer. If an exercise needs more, you get
+no report, just the line of its heading, and can split it into smaller ones. If several do, the first
+is named. Nothing is ever estimated or left out to fit. The steps depend only on the exercise, so the
+same quiz is counted, or refused, every time and on every computer.
+
+The steps go by the hints as well as the length, so these sizes are only a guide:
+
+| Exercise | Counted up to about |
+|-|-|
+| A long sentence with an `after` hint for each article and preposition | 21 words |
+| The same, with a different hint after every word | 18 words |
+| Many groups that only some blanks name: six, with a few single words ruled out | 40 blanks |
+| Many unrelated words ruled out in every blank: 9 in each | 21 blanks |
+| The same, with 3 in each, chosen at random | 30 blanks |
+| Many different words that are repeated | 13 pairs, or 10 words with three copies each |
+| Matches with no hints | 1,000 blanks |
+| A selection, with half of its options right | 4,000 options |
+
+The limit is for each exercise, so a quiz with many large ones takes longer.
 
 ## What's proved, and what isn't
 The proofs start from a quiz that has been read, with its words numbered and its hints worked out, and
 end at the exact numbers that the report is made from. They compare those numbers with a list that has
-every possible answer sheet once (src/sheets.stet), and hold for a quiz of any size.
+every possible answer sheet once (src/sheets.stet), and hold for any quiz that gets a report.
 
 Proved:
 - Each sensible sheet is counted once, and nothing else is. A sheet is sensible if the hints allow
@@ -136,12 +148,15 @@ Only tested:
   mistakes.
 - Writing the report: the table's rows and running totals, rounding, keeping tied exercises in the
   quiz's order, the warning, and using `--limit` in place of the quiz's limit.
+- Which exercises are too large, and that the first is named. The proofs only show that a quiz is
+  either counted exactly or refused.
 - That the command finishes without a crash. The proofs are about the runs that do, and say nothing of
   time or memory.
 
 For those, the tests draw hundreds of small quizzes as text, with groups, hints and scoring rules, mark
 every sheet in a separate, plain way, and compare each line of the report. They also add mistakes to
 drawn exercises, leave out each line break, try every invisible character, damage the example quiz,
-and run large quizzes whose answers are known.
+and run large quizzes whose answers are known. They run each slow kind of exercise past the limit, at
+more sizes in slow/too_large.sh. Memory was measured by hand.
 
 Checked on every run: no count of guesses comes out negative.

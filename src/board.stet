@@ -1,5 +1,6 @@
 // Blanks to fill from a bank of words. Matching, word banks and ordering all come down to this.
 import big { Nat }
+import ./budget { Budget }
 import ./polynomial { AnyNumber, AnyNumbers, Polynomial }
 import ./sheets { all_sheets, is_histogram }
 
@@ -55,9 +56,9 @@ pub spec fn Board.marked_sheets(self, permits_reuse: Bool) -> List<Int> {
 
 // Counts the sensible guesses with no blanks right, with one right, and so on, if any word may be
 // used any number of times. The blanks are then independent.
-pub fn Board.count_with_reuse(self) -> List<Nat> {
+pub fn Board.count_with_reuse(self, edit budget: Budget) -> List<Nat> {
   require @clashes.is_empty()
-  claim is_histogram(result, @marked_sheets(permits_reuse: true))
+  claim if succeeds { is_histogram(result, @marked_sheets(permits_reuse: true)) }
 
   var counts = Polynomial.of([1])
   for at, blank in @blanks {
@@ -65,6 +66,7 @@ pub fn Board.count_with_reuse(self) -> List<Nat> {
       counts.at(x.value) * product_of(@blanks[at..], x.value) == product_of(@blanks, x.value)
     }
 
+    budget.spend(counts.footprint())
     counts = counts.times_linear(blank.fits.count(fits => fits) - 1, 1)
   }
 

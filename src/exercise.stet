@@ -1,6 +1,7 @@
 // An exercise: what a student has to do, and how it's scored.
 import big { Nat }
 import ./board { Board }
+import ./budget { Budget, most_steps }
 import ./credit { Credit, Marks, Tally, counted_as, tallies }
 import ./distribution { AnyScore, Distribution }
 import ./points { Points }
@@ -11,7 +12,9 @@ import ./sheets { is_histogram }
 part proofs/exercise
 
 pub type Task = each_word_once(Board) | with_reuse(Board) | selection(Selection)
-pub data Exercise { title: Text, task: Task, credit: Credit }
+
+// `line` is where its heading is.
+pub data Exercise { title: Text, line: Int, task: Task, credit: Credit }
 
 pub spec fn with_wrong_answers(board: Board, right_answers: [Int]) -> List<Marks> {
   right_answers.map(right => Marks { right, wrong: board.blanks.size - right, missed: 0 })
@@ -60,14 +63,15 @@ pub fn Exercise.rewards_ticking_everything(self) -> Bool {
   selection.right + selection.wrong <= selection.most and @credit.score(everything) == @full_marks()
 }
 
-// What the sensible guesses score.
-pub fn Exercise.scores(self) -> Distribution {
-  claim result.describes(@guesses())
+// What the sensible guesses score. It fails if counting them would take more than `steps`.
+pub fn Exercise.scores(self, steps: Int = most_steps) -> Distribution {
+  claim if succeeds { result.describes(@guesses()) }
 
+  var budget = Budget(@line, steps)
   counts = match @task {
-    :each_word_once(board) => tally_blanks(board, rooks.count(board))
-    :with_reuse(board) => tally_blanks(board, board.count_with_reuse())
-    :selection(selection) => selection.count()
+    :each_word_once(board) => tally_blanks(board, rooks.count(board, edit budget))
+    :with_reuse(board) => tally_blanks(board, board.count_with_reuse(edit budget))
+    :selection(selection) => selection.count(edit budget)
   }
 
   prove tallies(counts, @task.marked_sheets())

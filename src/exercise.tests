@@ -6,7 +6,7 @@ const two_by_two = Board {
 }
 
 fn scored(task: Task, credit: Credit) -> Text {
-  exercise = Exercise { title: "", task, credit }
+  exercise = Exercise { title: "", line: 1, task, credit }
   rows = exercise.scores().ways.entry_list().sorted_by(entry => entry.key)
   listed = rows.map(row => "{row.value} get {row.key}").join(", ")
   "{listed} of {exercise.full_marks()}"

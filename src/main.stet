@@ -31,7 +31,10 @@ fn main() -> u8 {
   output = report.write(
     Quiz { ..written, limit: options.limit else written.limit },
     if options.exact { :exact } else { :rounded },
-  )
+  ) catch mistake {
+    return report_error(1, "{mistake}")
+  }
+
   io.with_stdout(add => add(output)) catch e {
     return report_error(3, "the output is incomplete: {e}")
   }

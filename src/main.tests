@@ -140,6 +140,52 @@ test "a sentence that wasn't cut is pointed out" with scenarios {
   })
 }
 
+test "a sentence of 16 words with many hints isn't too large" with scenarios {
+  sentence = """
+    ordering: Long sentence
+    sentence: Ayer mi hermana compró una camisa blanca en el mercado del pueblo con su amiga y
+    only after una: camisa | hermana | amiga | blanca
+    only after el: mercado | pueblo
+    only after del: mercado | pueblo
+    only after mi: hermana | camisa | mercado | pueblo | amiga
+    only after su: hermana | camisa | mercado | pueblo | amiga
+    only after en: mi | una | el | su
+    only after con: mi | una | el | su
+    """
+  expected = """
+    Sensible guesses: 905,748,480
+    Average score by guessing: 1.06 of 16
+
+    Score  Chance  This or more
+        0  39.34%       100.00%  ##############################
+        1  32.17%        60.66%  #########################
+        2  17.30%        28.49%  #############
+        3   7.31%        11.19%  ######
+        4   2.65%         3.87%  ##
+        5   0.87%         1.22%  #
+        6   0.26%         0.36%
+        7   0.07%         0.10%
+        8   0.02%         0.03%
+        9  <0.01%         0.01%
+       10  <0.01%        <0.01%
+       11  <0.01%        <0.01%
+       12  <0.01%        <0.01%
+       13  <0.01%        <0.01%
+       14  <0.01%        <0.01%
+       16  <0.01%        <0.01%
+
+    Suggested pass mark: 4 of 16
+    The chance of guessing that or more is 3.87%, and your limit is 5%.
+
+    Most guessable first  Share     Average  Full marks      Guesses
+    1. Long sentence      6.62%  1.06 of 16      <0.01%  905,748,480
+
+    """
+  with_tool(() => {
+    expect run_command("", input: sentence) == CommandResult { stdout: expected }
+  })
+}
+
 test "each way to fail" with scenarios {
   with_tool(() => {
     expect run_command("", input: "matching: A\n- dog")

@@ -1,5 +1,6 @@
 // Polynomials in one variable, x, with whole coefficients of any size.
 import big { Integer, Nat }
+import ./budget { Budget }
 import ./sheets { is_histogram }
 
 part proofs/polynomial
@@ -32,6 +33,11 @@ pub fn Polynomial.of(coefficients: [Int]) -> Polynomial {
   }
 
   Polynomial { coefficients: coefficients.map(n => Integer.from_int(n)) }
+}
+
+// About how many 64-bit numbers it takes up. A coefficient has some besides its digits.
+pub fn Polynomial.footprint(self) -> Int {
+  @coefficients.sum(coefficient => 5 + coefficient.magnitude.limbs.size)
 }
 
 // Adds `other` times `factor` times x to the `power`.
@@ -86,8 +92,10 @@ pub fn Polynomial.times_linear(self, constant: Int, slope: Int) -> Polynomial {
 }
 
 // Puts x - 1 in place of x, by Horner's rule.
-pub fn Polynomial.at_x_minus_one(self) -> Polynomial {
-  claim every x: AnyNumber { result.at(x.value) == @at(x.value - 1) }
+pub fn Polynomial.at_x_minus_one(self, edit budget: Budget) -> Polynomial {
+  claim if succeeds {
+    every x: AnyNumber { result.at(x.value) == @at(x.value - 1) }
+  }
 
   var shifted = Polynomial {}
   for at, coefficient in reverse @coefficients {
@@ -95,6 +103,7 @@ pub fn Polynomial.at_x_minus_one(self) -> Polynomial {
       shifted.at(x.value) == value_at(@coefficients[at..], x.value - 1)
     }
 
+    budget.spend(shifted.footprint())
     if not shifted.coefficients.is_empty() { shifted = shifted.times_linear(-1, 1) }
     shifted.add(Polynomial { coefficients: [coefficient] })
   }
@@ -115,4 +124,8 @@ pub fn Polynomial.counts(self) -> List<Nat> {
 }
 
 expect Polynomial.of([1, 2]).times_linear(3, 1) == Polynomial.of([3, 7, 2])
-expect Polynomial.of([6, 6, 3, 1]).at_x_minus_one() == Polynomial.of([2, 3, 0, 1])
+
+test "putting x - 1 in place of x" {
+  var budget = Budget(line: 1)
+  expect Polynomial.of([6, 6, 3, 1]).at_x_minus_one(edit budget) == Polynomial.of([2, 3, 0, 1])
+}

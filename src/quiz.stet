@@ -5,23 +5,36 @@ import ./outline { Line, Mistake, Outline, Section, check_keys, setting }
 import ./read_bank
 import ./read_ordering
 import ./read_selection
+import ./reading_cost
 import ./run_on
 
 pub data Quiz { title: Text?, limit: Limit, exercises: List<Exercise> }
 
-pub fn read(bytes: [u8]) -> Quiz {
+pub fn read(bytes: [u8]) -> Quiz uses nothing {
   text = bytes.utf8()
     else fail Mistake { line: none, message: "the quiz has to be saved as UTF-8 text" }
   file = outline.read(text)
-  run_on.check(file.settings, is_valid)
-  for section in file.sections { run_on.check([section.heading] + section.lines, is_valid) }
+  for at, section in file.sections {
+    reading_cost.check(section) catch too_large {
+      // The first has to be named, and counting may show that an earlier one is too large.
+      earlier = read_strictly(Outline { ..file, sections: file.sections[..at] })
+      for exercise in earlier.exercises { _ = exercise.scores() }
+      fail too_large
+    }
+  }
 
-  quiz = read_outline(file, check_separators)
+  quiz = read_strictly(file)
   if quiz.exercises.is_empty() {
     fail Mistake { line: none, message: "the quiz has no exercises" }
   }
 
   quiz
+}
+
+fn read_strictly(file: Outline) -> Quiz {
+  run_on.check(file.settings, is_valid)
+  for section in file.sections { run_on.check([section.heading] + section.lines, is_valid) }
+  read_outline(file, check_separators)
 }
 
 // Two lines that were typed as one are still two if the first lacks its bars.

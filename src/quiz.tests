@@ -295,6 +295,31 @@ test "a drawn exercise scores what writing out every sheet does" (seed: Int) {
 // Generated seeds lean toward the same few numbers.
 test "so do five hundred different ones" { check_drawn_exercise(each(0..500)) }
 
+test "under any limit, a drawn exercise is counted in full or refused, and a higher one never hurts" {
+  var rng = random.new(each(0..200))
+  drawn = draw_exercise(edit rng)
+  exercise = read((["title: A", "{drawn.heading}: A"] + drawn.lines).join("\n")).exercises[0]
+  expect exercise.scores(steps: 0) fails Mistake { line: 2, .. }
+
+  var was_counted = false
+  for doublings in 0..24 {
+    counted = exercise.scores(steps: 1 << doublings) catch Mistake(_) {
+      expect not was_counted
+      continue
+    }
+
+    expect counted.ways == exercise.scores().ways
+    was_counted = true
+  }
+
+  expect was_counted
+}
+
+test "groups that repeat other groups don't grow" {
+  groups = List.filled_by(60, at => "group g{at + 1}: g{at} | g{at}").join("; ")
+  expect scores("matching: A; - 1 = el; - 2 = la; only: g60; group g0: la; {groups}") == "2:1"
+}
+
 test "a bad hint, a repeated setting or a misspelled key is pointed out, in any drawn exercise" {
   var rng = random.new(each(0..300))
   drawn = draw_exercise(edit rng)

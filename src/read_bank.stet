@@ -38,6 +38,7 @@ pub fn read(section: Section) -> Exercise {
   board = Board { copies: vocabulary.copies, blanks }
   Exercise {
     title: section.heading.value,
+    line: section.heading.number,
     task: if permits_reuse { :with_reuse(board) } else { :each_word_once(board) },
     credit: score_line.read(section.lines) else :per_answer(1, 0),
   }

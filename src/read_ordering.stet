@@ -41,6 +41,7 @@ pub fn read(section: Section) -> Exercise {
     List.filled_by(answers.size, place => Blank { answer: answers[place], fits: fits[place] })
   Exercise {
     title: section.heading.value,
+    line: section.heading.number,
     task: :each_word_once(Board { copies: vocabulary.copies, blanks, clashes }),
     credit: score_line.read(section.lines) else :per_answer(1, 0),
   }

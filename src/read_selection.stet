@@ -24,6 +24,7 @@ pub fn read(section: Section) -> Exercise {
   wrong = fits[right.size..].count(is_sensible => is_sensible)
   Exercise {
     title: section.heading.value,
+    line: section.heading.number,
     task: :selection(Selection { right: right.size, wrong, fewest, most }),
     credit: score_line.read(section.lines) else :per_answer(1, 1),
   }

@@ -13,7 +13,7 @@ const longest_bar = 30
 
 pub type Style = rounded | exact
 
-pub fn write(quiz: Quiz, style: Style) -> Text {
+pub fn write(quiz: Quiz, style: Style) -> Text uses nothing {
   results = analysis.analyze(quiz.exercises, quiz.limit.chance)
   [
     summary(quiz, results, style),

@@ -18,10 +18,11 @@
 // rook_turns.stet that merging states loses nothing, and rook_meaning.stet that they count sheets.
 import big { Nat }
 import ./board { Blank, Board }
+import ./budget { Budget, steps_for_clash }
 import ./polynomial { AnyNumber, AnyNumbers, Polynomial }
 import ./sheets { is_histogram }
 
-part proofs/rook_meaning, proofs/rook_plan, proofs/rook_turns
+part rook_costs, proofs/rook_meaning, proofs/rook_plan, proofs/rook_turns
 
 // A blank cancels up to this many words, and past that splits groups. This only affects the speed.
 const usual_most_canceled = 3
@@ -55,11 +56,18 @@ type State {
 }
 
 // Counts the sensible guesses with no blanks right, with one right, and so on.
-pub fn count(board: Board, most_canceled: Int = usual_most_canceled) -> List<Nat> {
-  claim is_histogram(result, board.marked_sheets(permits_reuse: false))
+pub fn count(
+  board: Board,
+  edit budget: Budget,
+  most_canceled: Int = usual_most_canceled,
+) -> List<Nat> {
+  claim if succeeds {
+    is_histogram(result, board.marked_sheets(permits_reuse: false))
+  }
 
-  plan = Plan(board, most_canceled)
-  by_right_answers = plan.rook_polynomial().at_x_minus_one()
+  budget.spend(board.clashes.size * steps_for_clash)
+  plan = Plan(board, most_canceled, edit budget)
+  by_right_answers = plan.rook_polynomial(edit budget).at_x_minus_one(edit budget)
   spec marked = AnyNumbers { values: board.marked_sheets(permits_reuse: false) }
   prove every x: AnyNumber {
     by_right_answers.at(x.value) == marked.values.sum(right => x.value.power(right))
@@ -76,8 +84,10 @@ pub fn count(board: Board, most_canceled: Int = usual_most_canceled) -> List<Nat
   counts
 }
 
-fn Plan.rook_polynomial(self) -> Polynomial {
-  claim every x: AnyNumber { result.at(x.value) == @future(0, @start(), x.value) }
+fn Plan.rook_polynomial(self, edit budget: Budget) -> Polynomial {
+  claim if succeeds {
+    every x: AnyNumber { result.at(x.value) == @future(0, @start(), x.value) }
+  }
 
   unused = List.filled(@groups.size, 0)
   prove @position(State { used: unused, rooks: unused }) == @start()
@@ -95,9 +105,11 @@ fn Plan.rook_polynomial(self) -> Polynomial {
           == @total(now, states.entry_list(), x.value)
       }
 
+      @pay_for_turn(now, state, ways, states.size + next.size, edit budget)
       @take_turn(now, state, ways, edit next)
     }
 
+    @pay_to_settle(now, next, states.size, edit budget)
     states = @settle(now, states: next)
   }
 
@@ -139,8 +151,8 @@ fn Plan.take_turn(
           )
     }
 
+    if not @can_use(state, at) { continue }
     group = @groups[at]
-    if state.used[at] == group.capacity or state.barred.has(at) { continue }
     var after = copy state
     after.used[at] += 1
     after.taken.retain(word => now < @last_square[word])
@@ -186,6 +198,10 @@ fn Plan.take_turn(
   }
 }
 
+fn Plan.can_use(self, state: State, group: Int) -> Bool {
+  state.used[group] != @groups[group].capacity and not state.barred.has(group)
+}
+
 // Adds `ways` times `factor` times x to the `power` to the state's polynomial.
 fn add_ways(
   edit states: Map<State, Polynomial>,
@@ -222,7 +238,7 @@ fn Plan.settle(self, now: Int, take states: Map<State, Polynomial>) -> Map<State
       == @unsettled_total(now, (old states).entry_list(), x.value)
   }
 
-  if not @groups.any(group => now == group.last_rook or now == group.last_use) {
+  if not @has_groups_to_settle(now) {
     prove every x: AnyNumber {
       @total(now + 1, states.entry_list(), x.value)
         == @unsettled_total(now, states.entry_list(), x.value)
@@ -247,6 +263,10 @@ fn Plan.settle(self, now: Int, take states: Map<State, Polynomial>) -> Map<State
   }
 
   merged
+}
+
+fn Plan.has_groups_to_settle(self, now: Int) -> Bool {
+  @groups.any(group => now == group.last_rook or now == group.last_use)
 }
 
 fn Plan.settle_one(self, now: Int, edit state: State, edit ways: Polynomial) {
@@ -287,10 +307,13 @@ fn Group.choices(self, used: Int) -> Int {
   if @words.size == 1 { 1 } else { @words.size - used }
 }
 
-fn Plan.new(board: Board, most_canceled: Int) -> Plan {
-  claim result.is_sound(board) and result.has_blanks_of(board)
+fn Plan.new(board: Board, most_canceled: Int, edit budget: Budget) -> Plan {
+  claim if succeeds { result.is_sound(board) and result.has_blanks_of(board) }
 
-  var groups = find_groups(board, most_canceled)
+  var groups = find_groups(board, most_canceled, edit budget)
+
+  // Each turn keeps a copy of its blank and a list of groups, and is weighed against the others.
+  budget.spend(board.blanks.size * (8 * board.copies.size + 32 * groups.size + board.blanks.size))
   var turns = board.blanks.map(blank => Turn(blank, groups))
 
   // Without clashes, any order gives the same counts.
@@ -404,26 +427,35 @@ fn Turn.new(blank: Blank, groups: [Group]) -> Turn {
 // What words have to share to be in one group.
 type Likeness { fits: List<Bool>, clashes: List<(Bool, Bool)>, repeated_word: Int? }
 
-fn find_groups(board: Board, most_canceled: Int) -> List<Group> {
-  claim are_sound(result, board) and know_clashes(result, board)
-  claim every group in result { group.last_use == -1 and group.last_rook == -1 }
+fn find_groups(board: Board, most_canceled: Int, edit budget: Budget) -> List<Group> {
+  claim if succeeds { are_sound(result, board) and know_clashes(result, board) }
+  claim if succeeds {
+    every group in result { group.last_use == -1 and group.last_rook == -1 }
+  }
 
   // This brings together groups that compete for the same blanks, so that fewer are in use at once.
-  entries =
-    group_by_likeness(board, most_canceled).entry_list().sorted_by(entry => entry.key.fits[..])
+  entries = group_by_likeness(board, most_canceled, edit budget)
+    .entry_list()
+    .sorted_by(entry => entry.key.fits[..])
   var groups = entries.map(entry => entry.value)
   note_clashes(board, edit groups)
   groups
 }
 
-fn group_by_likeness(board: Board, most_canceled: Int) -> Map<Likeness, Group> {
-  claim sorts_words(result, board, board.copies.size)
+fn group_by_likeness(
+  board: Board,
+  most_canceled: Int,
+  edit budget: Budget,
+) -> Map<Likeness, Group> {
+  claim if succeeds { sorts_words(result, board, board.copies.size) }
 
-  splitting = splitting_blanks(board, most_canceled)
+  splitting = splitting_blanks(board, most_canceled, edit budget)
   var by_likeness = Map<Likeness, Group>()
   for word, copies in board.copies {
     invariant sorts_words(by_likeness, board, word)
 
+    // Each group's likeness has an entry for every word.
+    budget.make_room(by_likeness.size * board.copies.size)
     likeness = Likeness {
       fits: splitting.map(blank => blank.fits[word]),
       clashes: List.filled_by(
@@ -447,10 +479,13 @@ fn group_by_likeness(board: Board, most_canceled: Int) -> Map<Likeness, Group> {
 
 // The blanks whose hints split the words into groups, loosest first. A blank that only rules out a
 // few more words than looser ones do, as in a gender and one word, cancels those few instead.
-fn splitting_blanks(board: Board, most_canceled: Int) -> List<Blank> {
+fn splitting_blanks(board: Board, most_canceled: Int, edit budget: Budget) -> List<Blank> {
   var splitting = List<Blank>()
   for blank in board.blanks.sorted_by(blank => blank.fits.count(fits => not fits)) {
     looser = splitting.filter(other => allows_all_of(other, blank))
+
+    // Comparing two blanks goes through many words in one step.
+    budget.spend(board.copies.size * (splitting.size / 32 + looser.size))
     var to_cancel = 0
     for word, fits in blank.fits {
       if not fits and looser.all(other => other.fits[word]) { to_cancel += 1 }

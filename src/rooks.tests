@@ -13,20 +13,26 @@ fn board_of(blanks: Int, words: Int, fits: fn(Int, Int) -> Bool) -> Board {
   }
 }
 
-fn counted(board: Board) -> Text { count(board).map(ways => "{ways}").join(" ") }
+fn counts(board: Board, most_canceled: Int = usual_most_canceled) -> List<Nat> {
+  var budget = Budget(line: 1)
+  count(board, edit budget, most_canceled)
+}
+
+fn counted(board: Board) -> Text { counts(board).map(ways => "{ways}").join(" ") }
 
 test "with no hints, the rook polynomial is C(n, k) (n - k)!" {
-  expect Plan(board_of(4, 4, (_, _) => true), 0).rook_polynomial()
-    == Polynomial.of([24, 24, 12, 4, 1])
+  var budget = Budget(line: 1)
+  plan = Plan(board_of(4, 4, (_, _) => true), 0, edit budget)
+  expect plan.rook_polynomial(edit budget) == Polynomial.of([24, 24, 12, 4, 1])
 }
 
 test "with no hints, the counts are the rencontres numbers" {
   expect counted(board_of(7, 7, (_, _) => true)) == "1854 1855 924 315 70 21 0 1"
-  expect "{count(board_of(26, 26, (_, _) => true))[0]}" == "148362637348470135821287825"
+  expect "{counts(board_of(26, 26, (_, _) => true))[0]}" == "148362637348470135821287825"
 }
 
 test "ruling out each blank's neighbor leaves the ménage number with nothing right" {
-  expect "{count(board_of(10, 10, (blank, word) => word != (blank + 1) % 10))[0]}" == "439792"
+  expect "{counts(board_of(10, 10, (blank, word) => word != (blank + 1) % 10))[0]}" == "439792"
 }
 
 test "two genders make two smaller matches" {
@@ -47,7 +53,7 @@ fn stays_within_the_bank(board: Board, sheet: [Int]) -> Bool {
 test "the counts match writing out every sheet that reuses nothing" (drawn: DrawnBoard) {
   board = drawn.board()
   sheets = fitting_sheets(board).filter(sheet => stays_within_the_bank(board, sheet))
-  expect count(board, most_canceled: each(0, 2, 6)) == count_by_right_answers(board, sheets)
+  expect counts(board, most_canceled: each(0, 2, 6)) == count_by_right_answers(board, sheets)
 }
 
 test "the counts leave out sheets whose neighbors clash" (
@@ -57,7 +63,7 @@ test "the counts leave out sheets whose neighbors clash" (
   board = Board { ..drawn.board(), clashes: Set.of(pairs.map(((a, b)) => (Int(a), Int(b)))) }
   sheets = fitting_sheets(board)
     .filter(sheet => stays_within_the_bank(board, sheet) and not has_clash(board, sheet))
-  expect count(board, most_canceled: each(0, 2, 6)) == count_by_right_answers(board, sheets)
+  expect counts(board, most_canceled: each(0, 2, 6)) == count_by_right_answers(board, sheets)
 }
 
 fn has_clash(board: Board, sheet: [Int]) -> Bool {
@@ -98,7 +104,7 @@ test "crowded boards match writing out every sheet, however the hints are handle
   sheets = fitting_sheets(board)
     .filter(sheet => stays_within_the_bank(board, sheet) and not has_clash(board, sheet))
   expected = count_by_right_answers(board, sheets)
-  for most_canceled in 0..8 { expect count(board, most_canceled) == expected }
+  for most_canceled in 0..8 { expect counts(board, most_canceled) == expected }
 }
 
 // The time goes up about twofold with each group, so this is what keeps an ordinary bank quick.
@@ -121,5 +127,6 @@ test "ruling out a few more words doesn't split the groups that genders and plur
     blank = Blank { answer: blank.answer, fits }
   }
 
-  expect Plan(board, usual_most_canceled).groups.size == 4
+  var budget = Budget(line: 1)
+  expect Plan(board, usual_most_canceled, edit budget).groups.size == 4
 }

@@ -1,5 +1,6 @@
 // Multiple selections, in which a student ticks some of the options.
 import big { Nat }
+import ./budget { Budget }
 import ./credit { Marks, Tally, counted_as, tallies }
 import ./polynomial { AnyNumber, AnyNumbers, Polynomial }
 import ./sheets { all_sheets, is_histogram }
@@ -26,12 +27,12 @@ pub spec fn Selection.marked_sheets(self) -> List<Marks> {
 }
 
 // Counts the sensible guesses that get each tally.
-pub fn Selection.count(self) -> List<(Tally, Nat)> {
-  claim tallies(result, @marked_sheets())
+pub fn Selection.count(self, edit budget: Budget) -> List<(Tally, Nat)> {
+  claim if succeeds { tallies(result, @marked_sheets()) }
 
-  var counts = List<(Tally, Nat)>()
-  wrong_choices = binomials(@wrong)
-  for right, right_ways in binomials(@right) {
+  var counts = List<(Tally, Nat)>(), kept = 0
+  wrong_choices = binomials(@wrong, edit budget)
+  for right, right_ways in binomials(@right, edit budget) {
     invariant every marks: Marks {
       counted_as(counts, marks) == if 0 <= marks.right < right { @ways_to_get(marks) } else { 0 }
     }
@@ -43,6 +44,9 @@ pub fn Selection.count(self) -> List<(Tally, Nat)> {
       }
 
       if @fewest <= right + wrong <= @most {
+        // A row has a tally, and a product that's as long as its two factors.
+        kept += 7 + right_ways.limbs.size + wrong_ways.limbs.size
+        budget.make_room(kept)
         counts.push((Tally { right, wrong, missed: @right - right }, right_ways.mul(wrong_ways)))
       }
     }
@@ -58,13 +62,14 @@ pub fn Selection.count(self) -> List<(Tally, Nat)> {
 }
 
 // The ways to choose none of n things, one of them, and so on.
-fn binomials(n: Size) -> List<Nat> {
-  claim is_histogram(result, ticks_among(n))
+fn binomials(n: Size, edit budget: Budget) -> List<Nat> {
+  claim if succeeds { is_histogram(result, ticks_among(n)) }
 
   var row = Polynomial.of([1])
   for done in 0..n {
     invariant every x: AnyNumber { row.at(x.value) == (1 + x.value).power(done) }
 
+    budget.spend(row.footprint())
     row = row.times_linear(1, 1)
   }
 

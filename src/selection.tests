@@ -16,7 +16,8 @@ test "the counts match trying every set of ticks" {
     }
   }
 
-  counts = Selection { right, wrong, fewest, most }.count()
+  var budget = Budget(line: 1)
+  counts = Selection { right, wrong, fewest, most }.count(edit budget)
   for (tally, ways) in counts { expect ways == nat(tallies.count(other => other == tally)) }
   for tally in tallies { expect counts.count(((listed, _)) => listed == tally) == 1 }
 }

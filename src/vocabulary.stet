@@ -28,7 +28,7 @@ pub fn Vocabulary.new(offered: [Text], lines: [Line]) -> Vocabulary {
     }
 
     members = vocabulary.named(line, line.items())
-    vocabulary.groups[name] = members
+    vocabulary.groups[name] = Set.of(members).keys()
   }
 
   vocabulary
@@ -55,10 +55,11 @@ pub fn Vocabulary.named(self, line: Line, names: [Text]) -> List<Int> {
 // Applies a hint that begins with `only` or `not` to the words that fit somewhere. It mustn't rule
 // out any of `answers`, which are right there.
 pub fn Vocabulary.rule_out(self, hint: Line, answers: [Size], edit fits: [Bool]) {
-  listed = @named(hint, hint.items())
+  var is_listed = List.filled(@words.size, false)
+  for number in @named(hint, hint.items()) { is_listed[number] = true }
   keeps_listed = hint.key.starts_with("only")
   for number, word in @words {
-    if listed.has(number) == keeps_listed { continue }
+    if is_listed[number] == keeps_listed { continue }
     if answers.has(number) {
       fail hint.mistake("this hint rules out `{word}`, which is a right answer")
     }

@@ -56,3 +56,30 @@ expect_text 'Sensible guesses: 41,215,766,858,465,337,663,738,563,605,258,276,11
 for i in $(seq 1000); do printf 'selection: Coin\nright: a\nwrong: b\nchoose: 1\n'; done | "$PROGRAM" > out
 expect_text 'Suggested pass mark: 527 of 1000'
 expect_text 'is 4.68%'
+
+# These take one or two seconds, and are among the closest to the limit for their time.
+{
+  echo 'word bank: Given away'
+  for i in $(seq 3500); do printf -- '- prompt = word%s\nonly: word%s\n' "$i" "$i"; done
+} | "$PROGRAM" > out
+expect_text 'Average score by guessing: 3500.00 of 3500'
+
+{
+  echo 'matching: Longer'
+  for i in $(seq 650); do echo "- prompt = word$i"; done
+} | "$PROGRAM" > out
+expect_text 'Average score by guessing: 1.00 of 650'
+
+# Twelve pairs have 24! / 2^12 orders.
+half=$(seq -s ' ' -f 'word%g' 12)
+printf 'ordering: Pairs\nsentence: %s %s\n' "$half" "$half" | "$PROGRAM" > out
+expect_text 'Sensible guesses: 151,476,660,579,404,160,000'
+
+# Each option is ticked on half of the sheets.
+{
+  echo 'selection: Wide'
+  echo "right: $(seq -s ' | ' -f 'right%g' 1500)"
+  echo "wrong: $(seq -s ' | ' -f 'wrong%g' 1500)"
+  echo 'score: 1 per right'
+} | "$PROGRAM" > out
+expect_text 'Average score by guessing: 750.00 of 1500'

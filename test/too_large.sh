@@ -76,6 +76,16 @@ repeated_words() {
   printf 'ordering: Repeated\nsentence: %s %s\n' "$half" "$half"
 }
 
+# Selections and banks with reuse are quick for much longer, but have the same limit.
+{
+  echo 'selection: Wide'
+  echo "right: $(seq -s ' | ' -f 'r%.0f' 2500)"
+  echo "wrong: $(seq -s ' | ' -f 'w%.0f' 2500)"
+} > quiz
+expect_refusal 'a selection of 5,000' 1
+{ printf 'word bank: Reuse\nreuse: yes\n'; seq -f '- prompt = w%.0f' 100000; } > quiz
+expect_refusal '100,000 blanks with reuse' 1
+
 for size in ${SIZES:-100 100000}; do
   for kind in after_hints some_groups unrelated_words repeated_words; do
     "$kind" "$size" > quiz

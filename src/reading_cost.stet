@@ -1,0 +1,61 @@
+// Refuses an exercise that's so long that just reading it would go over the limit. Reading makes
+// tables with a column for each word, so this has to judge by the text, before there are any.
+import ./budget { Budget, steps_for_clash }
+import ./outline { Line, Section }
+
+const steps_for_fit = 4
+const steps_to_copy_line = 32
+
+pub fn check(section: Section) {
+  var budget = Budget(section.heading.number)
+  words = Set.of(section.lines.flat_map(line => mentioned_words(line))).size
+  sizes = group_sizes(section.lines, words)
+  var blanks = 0
+  for line in section.lines {
+    // Each word on the line is looked for among all the words.
+    mentions = mentioned_words(line).size
+    lookups = mentions * words / 2
+    budget.spend(lookups)
+
+    // A blank says whether each word fits, and is compared with the blanks before it.
+    if line.key is "-" | "sentence" {
+      blanks += mentions
+      budget.spend(mentions * (words + blanks) * steps_for_fit)
+    }
+
+    // An `after` hint is read for each word that it's about, and any word may clash with that one.
+    if line.key.cut_text(" after ") is ("only" | "not", some(name)) {
+      budget.spend((sizes.get(name) else 1) * (lookups + words * steps_for_clash))
+    }
+
+    // run_on.stet copies the line for each space, and all the lines if a second could start there.
+    budget.spend(line.value.count(" ") * line.value.size / 64)
+    budget.spend(possible_starts(line.value) * section.lines.size * steps_to_copy_line)
+  }
+}
+
+// This is only for their number, so it takes a setting for a word, and minds no mistakes.
+fn mentioned_words(line: Line) -> List<Text> {
+  if line.key == "-" { return [(line.value.cut_last('=').1 else "").trim()] }
+  if line.key == "sentence" and not line.value.has('|') {
+    return line.value.words().map(word => copy word)
+  }
+
+  line.value.split('|').map(item => copy item.trim())
+}
+
+// How many of the spaces come before something that looks like a setting, a blank or a comment.
+fn possible_starts(value: Str) -> Int {
+  value[..value.find_last(':') else 0].count(" ") + value.count(" -") + value.count(" #")
+}
+
+// The most words that each group could have.
+fn group_sizes(lines: [Line], words: Int) -> Map<Text, Int> {
+  var sizes = Map<Text, Int>()
+  for line in lines {
+    name = line.key.strip_prefix("group ") else continue
+    sizes[name] = min(mentioned_words(line).sum(member => sizes.get(member) else 1), words)
+  }
+
+  sizes
+}
