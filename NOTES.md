@@ -1,9 +1,7 @@
 # Notes
 
 ## Open questions about the spec
-- **Is `wrong: a | choose: 1` two options, or two lines typed as one?** Now that a list may end with a
-  bar, it makes sense as two lines, and so does `wrong: a | # easy`. We refuse both, by rule 7,
-  although they used to be counted with a stray option.
+None.
 
 ## Rules that must always hold
 1. A word bank answer is never reused, unless the exercise permits it.
@@ -16,6 +14,10 @@
 8. If I get a report, it counts every exercise exactly. Nothing is estimated or left out to fit the
    limit on an exercise's size.
 9. The same quiz is counted, or refused, every time and on every computer.
+10. No habit reaches the safe pass mark more often than my limit, and no lower mark would do. If none
+    is safe, I'm told so, and only then.
+11. A habit hands in only sensible sheets, and its exact chances total one.
+12. Habits change no number in the plain report, and never get a quiz refused without `--habits`.
 
 ## Other rules
 - Each distinct answer sheet is equally likely. So a bank of `el | el | la` gives one blank two
@@ -34,14 +36,16 @@
   character is a mistake, except in a title or a comment.
 - Any line break ends a line, including a lone carriage return and a word processor's soft break.
 - A line is a mistake if it would also make sense as two, as in `- 1 = el - 2 = la`. So is a comment
-  at the end of a line. In a title, `#` is just text.
+  at the end of a line. That includes `wrong: a | choose: 1` and `wrong: a | # easy`. In a title, `#`
+  is just text.
 - A `#` after a bar starts an option, and not a comment, if no space follows it or another bar does.
 - A blank's answer is what follows its last `=`.
 - A hint that rules out a right answer is a mistake, so full marks can always be guessed.
 - An unknown key, a setting given twice, an option listed twice in a selection, and an exercise
   that's worth nothing are mistakes too. Only one mistake is reported.
 - An exercise that's too large even to read is refused before its own mistakes, or later ones, are
-  looked for. Otherwise mistakes come first, and nothing is counted until there are none.
+  looked for. Otherwise mistakes come first, then too many habits, and nothing is counted until there
+  are neither.
 - The bands of a score go from fewest mistakes to most, and each is worth less than the one before.
 - A number in a `score` line is at most 1,000,000 points.
 - A student passes with the pass mark or more, and a chance that equals the limit meets it.
@@ -52,3 +56,6 @@
 - Exercises with the same share are ranked by their chance of full marks, and then in the quiz's order.
 - The report warns of a selection in which ticking every sensible option is allowed and gets full
   marks, whether or not any of them is wrong. Its chances are still those of a random guess.
+- `random` counts toward the 100 habits, and so does a habit that scores just as another does.
+- With `--habits`, the first exercise that's too large is named, whether it's too large to read, to
+  count, or to count with a habit.
