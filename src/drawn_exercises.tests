@@ -9,6 +9,9 @@ pub data Drawn {
   full_marks: Int,
   amounts: List<Int>,  // Those in the scoring rule.
   pays_to_tick_all: Bool = false,
+  // A selection's scores, for each possible number of ticks.
+  by_ticks: Map<Int, List<Int>> = Map(),
+  permits_reuse: Bool = false,
   bad_hints: List<Text>,  // Each would rule out a right answer, if it were added as the last line.
 }
 
@@ -208,6 +211,7 @@ fn draw_bank(edit rng: Rng, words: [Text]) -> Drawn {
     scores: sheets.map(sheet => rule.mark_blanks(sheet, answers)),
     full_marks: rule.mark_blanks(answers, answers),
     amounts: rule.amounts(),
+    permits_reuse,
     bad_hints,
   }
 }
@@ -305,6 +309,11 @@ fn draw_selection(edit rng: Rng, options: [Text]) -> Drawn {
   rng.shuffle(edit body)
   rule = draw_rule(edit rng, usual_penalty: 100)
   full_marks = rule.mark_ticks(right, right)
+  var by_ticks = Map<Int, List<Int>>()
+  for ticked in sheets {
+    by_ticks.get_or_insert(ticked.size, []).push(rule.mark_ticks(ticked, right))
+  }
+
   Drawn {
     heading: "selection",
     lines: around(edit rng, body, [names.group_lines, rule.lines]),
@@ -312,6 +321,7 @@ fn draw_selection(edit rng: Rng, options: [Text]) -> Drawn {
     full_marks,
     amounts: rule.amounts(),
     bad_hints,
+    by_ticks,
     pays_to_tick_all: sheets.has(sensible) and rule.mark_ticks(sensible, right) == full_marks,
   }
 }

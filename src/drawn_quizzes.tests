@@ -130,6 +130,16 @@ fn DrawnQuiz.pass_mark(self) -> Int? {
 
 // The lines of the report, without their padding.
 pub fn DrawnQuiz.report(self, is_exact: Bool) -> List<Text> {
+  var lines = @random_guessing(is_exact)
+  if @exercises.any(exercise => exercise.permits_reuse or exercise.by_ticks.size > 1) {
+    lines.push("")
+    lines.push("A student with a habit may do better. Check with --habits.")
+  }
+
+  lines
+}
+
+fn DrawnQuiz.random_guessing(self, is_exact: Bool) -> List<Text> {
   total = reaching(@sheets, 0)
   out_of = in_points(@full_marks())
   sum = @sheets.entry_list().sum(entry => entry.key * entry.value)

@@ -79,9 +79,15 @@ test "a drawn quiz keeps its own limit, unless --limit gives another" with scena
 test "the tutor is warned if ticking everything pays" with scenarios {
   fruit = "selection: Fruit\nright: pera | uva\nwrong: mesa\n"
   with_tool(() => {
-    pays = each("score: 1 per right", "score: 1 per right\nnot: mesa", "not: mesa\nchoose: 2")
-    expect run_command("", input: fruit + pays).stdout
-      .ends_with("\nWarning: ticking every sensible option gets full marks in exercise 1.\n")
+    mention = "\nA student with a habit may do better. Check with --habits.\n"
+    (pays, ending) = each(
+      ("score: 1 per right", mention),
+      ("score: 1 per right\nnot: mesa", mention),
+      ("not: mesa\nchoose: 2", ""),
+    )
+    expect run_command("", input: fruit + pays).stdout.ends_with(
+      "\nWarning: ticking every sensible option gets full marks in exercise 1.\n{ending}"
+    )
     harmless = each("", "score: 1 per right\nchoose: 2")
     result = run_command("", input: fruit + harmless)
     expect result.exit_code == 0 and not result.stdout.contains("Warning")
@@ -111,6 +117,8 @@ test "hints that rule out every wrong option bring the warning, and the same num
     1. Las ___ son rojas    2/3  4/3 of 2         1/3        3
 
     Warning: ticking every sensible option gets full marks in exercise 1.
+
+    A student with a habit may do better. Check with --habits.
 
     """
   with_tool(() => {

@@ -5,6 +5,7 @@ import unicode
 import ./analysis { Analysis }
 import ./distribution { Distribution }
 import ./fraction { Fraction, nat }
+import ./habit { habits_of }
 import ./limit { Limit }
 import ./points { show }
 import ./quiz { Quiz }
@@ -20,7 +21,9 @@ pub fn write(quiz: Quiz, style: Style) -> Text uses nothing {
     score_table(results.scores, style),
     verdict(results, quiz.limit, style),
     ranking(quiz, results, style),
-  ].join("\n") + warnings(quiz)
+  ].join("\n")
+    + warnings(quiz)
+    + mention_habits(quiz)
 }
 
 fn Style.chance(self, chance: Fraction) -> Text {
@@ -113,4 +116,9 @@ fn warnings(quiz: Quiz) -> Text {
   }
 
   text
+}
+
+fn mention_habits(quiz: Quiz) -> Text {
+  if habits_of(quiz.exercises).size == 1 { return "" }
+  "\nA student with a habit may do better. Check with --habits.\n"
 }
