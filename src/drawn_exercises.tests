@@ -12,6 +12,7 @@ pub data Drawn {
   // A selection's scores, for each possible number of ticks.
   by_ticks: Map<Int, List<Int>> = Map(),
   permits_reuse: Bool = false,
+  by_word: List<List<Int>> = [],  // With reuse, the scores for each word that may be picked.
   bad_hints: List<Text>,  // Each would rule out a right answer, if it were added as the last line.
 }
 
@@ -212,8 +213,21 @@ fn draw_bank(edit rng: Rng, words: [Text]) -> Drawn {
     full_marks: rule.mark_blanks(answers, answers),
     amounts: rule.amounts(),
     permits_reuse,
+    by_word: if permits_reuse {
+      Set.of(sheets.flat_map(sheet => sheet))
+        .keys()
+        .map(word => favoring(word, sheets).map(sheet => rule.mark_blanks(sheet, answers)))
+    } else {
+      []
+    },
     bad_hints,
   }
+}
+
+// With reuse, the sheets that have the word most often are those that have it wherever it fits.
+fn favoring(word: Text, sheets: [List<Text>]) -> List<List<Text>> {
+  most = sheets.map(sheet => sheet.count(written => written == word)).max()
+  sheets.filter(sheet => sheet.count(written => written == word) == most)
 }
 
 fn draw_ordering(edit rng: Rng, words: [Text]) -> Drawn {
@@ -332,4 +346,21 @@ fn Rule.mark_ticks(self, ticked: [Text], right: [Text]) -> Int {
     wrong: ticked.count(option => not right.has(option)),
     missed: right.count(option => not ticked.has(option)),
   )
+}
+
+// ---- Habits
+
+// What a student with this habit may score. Each item is as likely as the next.
+pub fn Drawn.scores_with(self, ticks: Int?, one_word: Bool) -> List<Int> {
+  if ticks is some(wanted)
+      and @by_ticks.keys().min_by(made => (made - wanted).abs()) is some(made) {
+    return @by_ticks[made]
+  }
+
+  if not (one_word and @permits_reuse) { return @scores }
+
+  // Each word's sheets are repeated until all the words have as many.
+  var size = 1
+  for scores in @by_word { size = size / size.gcd(scores.size) * scores.size }
+  @by_word.flat_map(scores => List.filled_by(size, at => scores[at % scores.size]))
 }

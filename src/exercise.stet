@@ -75,25 +75,33 @@ pub fn Exercise.scores(self, steps: Int = most_steps) -> Distribution {
   }
 
   prove tallies(counts, @task.marked_sheets())
+  score_tallies(counts, @credit)
+}
+
+pub spec data AnySheets { marked: List<Marks> }
+
+pub fn score_tallies(counts: [(Tally, Nat)], credit: Credit) -> Distribution {
+  claim every sheets: AnySheets {
+    if tallies(counts, sheets.marked) {
+      result.describes(sheets.marked.map(marks => credit.points_for(marks)))
+    }
+  } by {
+    rows_describe_sheets(counts, sheets.marked, credit, result)
+  }
+
   var scores = Distribution()
   for at, (tally, guesses) in counts {
     invariant every score: AnyScore {
-      scores.ways_of(score.points) == scored_as(counts[..at], @credit, score.points)
+      scores.ways_of(score.points) == scored_as(counts[..at], credit, score.points)
     }
 
-    scores.add(@credit.score(tally), guesses)
-  }
-
-  prove every score: AnyScore {
-    scores.ways_of(score.points) == @guesses().count(got => got == score.points)
-  } by {
-    rows_score_as_sheets(counts, @task.marked_sheets(), @credit, score.points)
+    scores.add(credit.score(tally), guesses)
   }
 
   scores
 }
 
-fn tally_blanks(board: Board, by_right_answers: [Nat]) -> List<(Tally, Nat)> {
+pub fn tally_blanks(board: Board, by_right_answers: [Nat]) -> List<(Tally, Nat)> {
   claim every marks: Marks {
     counted_as(result, marks) == counted_by_right(board, by_right_answers, marks)
   }

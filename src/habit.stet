@@ -16,6 +16,18 @@ pub Habit is Shown {
   }
 }
 
+// What the student really does in this task. That leaves out any part of the habit that doesn't
+// apply, and has the number of ticks that are really made.
+pub fn Habit.within(self, task: Task) -> Habit {
+  match task {
+    :with_reuse(_) => Habit { one_word: @one_word }
+    :selection(selection) if selection.has_choice_of_ticks() => Habit {
+      ticks: @ticks.map(wanted => selection.nearest_ticks(wanted)),
+    }
+    :selection(_) | :each_word_once(_) => at_random
+  }
+}
+
 // The habits for a quiz with these exercises, in the report's order.
 pub fn habits_of(exercises: [Exercise]) -> List<Habit> {
   var habits: List<Habit> = [at_random]

@@ -16,6 +16,8 @@ pub fn Selection.most_ticks(self) -> Size { min(@most, @right + @wrong) }
 
 pub fn Selection.has_choice_of_ticks(self) -> Bool { @fewest < @most_ticks() }
 
+pub fn Selection.nearest_ticks(self, wanted: Size) -> Size { wanted.clamp(@fewest, @most_ticks()) }
+
 // For each way to tick some of these options, how many it ticks. A tick is a 1 on the sheet.
 pub spec fn ticks_among(options: Int) -> List<Int> {
   claim every ticked in result { 0 <= ticked <= max(options, 0) }

@@ -39,6 +39,27 @@ proof fn rows_score_as_sheets(
   )
 }
 
+proof fn rows_describe_sheets(
+  rows: [(Tally, Nat)],
+  marked: [Marks],
+  credit: Credit,
+  scores: Distribution,
+) {
+  require tallies(rows, marked)
+  require every score: AnyScore {
+    scores.ways_of(score.points) == scored_as(rows, credit, score.points)
+  }
+
+  claim scores.describes(marked.map(marks => credit.points_for(marks)))
+
+  prove every score: AnyScore {
+    scores.ways_of(score.points)
+      == marked.map(marks => credit.points_for(marks)).count(got => got == score.points)
+  } by {
+    rows_score_as_sheets(rows, marked, credit, score.points)
+  }
+}
+
 // A guess scores a whole number of steps, from zero to full marks.
 pub proof fn guesses_are_in_range(exercise: Exercise, hundredths: Int) {
   require exercise.credit.goes_by(hundredths)

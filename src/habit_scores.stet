@@ -1,0 +1,33 @@
+// What each habit scores on one exercise.
+import ./budget { Budget, most_steps }
+import ./distribution { Distribution }
+import ./exercise { Exercise, score_tallies, tally_blanks }
+import ./habit { Habit, at_random }
+import ./one_word
+
+// It has an entry for each thing that `Habit.within` can give, in the order of the report's habits.
+// `random` is what a random guess scores. It fails if counting would take more than `steps`.
+pub fn scores_by_habit(
+  exercise: Exercise,
+  random: Distribution,
+  steps: Int = most_steps,
+) -> Map<Habit, Distribution> {
+  var budget = Budget(exercise.line, steps), scores = Map<Habit, Distribution>()
+  scores[at_random] = random
+  match exercise.task {
+    :each_word_once(_) => {}
+    :with_reuse(board) => {
+      counts = tally_blanks(board, one_word.count(board, edit budget))
+      scores[Habit { one_word: true }] = score_tallies(counts, exercise.credit)
+    }
+    :selection(selection) => if selection.has_choice_of_ticks() {
+      counts = selection.count(edit budget)
+      for ticks in selection.fewest..=selection.most_ticks() {
+        ticked = counts.filter(row => row.0.right + row.0.wrong == ticks)
+        scores[Habit { ticks }] = score_tallies(ticked, exercise.credit)
+      }
+    }
+  }
+
+  scores
+}
