@@ -21,6 +21,7 @@ pub data Analysis {
   full_marks: Points,
   step: Points,  // The marks go up by this much.
   pass_mark: Points?,
+  parts: List<Guessability>,    // In the quiz's order.
   ranking: List<Guessability>,  // The most guessable exercise is first.
 }
 
@@ -136,7 +137,8 @@ pub fn analyze(exercises: [Exercise], limit: Fraction) -> Analysis {
     }
   }
 
-  Analysis { scores, full_marks, step, pass_mark: mark, ranking: rank(parts) }
+  ranking = rank(parts)
+  Analysis { scores, full_marks, step, pass_mark: mark, parts, ranking }
 }
 
 pub spec fn Guessability.is_about(self, exercises: [Exercise]) -> Bool {

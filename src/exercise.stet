@@ -13,6 +13,10 @@ part proofs/exercise
 
 pub type Task = each_word_once(Board) | with_reuse(Board) | selection(Selection)
 
+pub fn Task.has_choice_of_ticks(self) -> Bool {
+  self is :selection(selection) and selection.has_choice_of_ticks()
+}
+
 // `line` is where its heading is.
 pub data Exercise { title: Text, line: Int, task: Task, credit: Credit }
 

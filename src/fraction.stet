@@ -26,6 +26,18 @@ pub fn Fraction.compare(self, other: Fraction) -> Int {
   @numerator.mul(other.denominator).compare(other.numerator.mul(@denominator))
 }
 
+// The position of the largest, or of the first of those that tie for it.
+pub fn first_largest(fractions: [Fraction]) -> Size {
+  require not fractions.is_empty()
+
+  var largest: Size = 0
+  for at, fraction in fractions {
+    if fraction.compare(fractions[largest]) > 0 { largest = at }
+  }
+
+  largest
+}
+
 // In lowest terms, as in "3/8" or "1".
 pub fn Fraction.exact(self) -> Text {
   common = @numerator.gcd(@denominator)

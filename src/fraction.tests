@@ -15,3 +15,5 @@ expect Fraction(999_999, 1_000_000).percent() == ">99.99%"
 expect Fraction(1, 20).compare(Fraction(5, 100)) == 0
 expect Fraction(1, 21).compare(Fraction(5, 100)) == -1
 expect Fraction(1, 19).compare(Fraction(5, 100)) == 1
+
+expect first_largest([Fraction(1, 3), Fraction(2, 4), Fraction(1, 2), Fraction(0, 1)]) == 1

@@ -1,0 +1,46 @@
+import ./quiz
+
+// A semicolon ends a line.
+fn analyzed(text: Str) -> HabitAnalysis {
+  parsed = quiz.read(text.replace(";", "\n"))
+  analyze(parsed.exercises, parsed.limit.chance)
+}
+
+fn HabitAnalysis.strongest_name(self) -> Text { "{@outcomes[@strongest].habit}" }
+
+const one_in_four = "selection: Four; right: a; wrong: b | c | d;"
+
+test "one tick each beats the suggested mark on ten selections, but not the safe one" {
+  results = analyzed(one_in_four.repeat(10))
+  expect results.plain.pass_mark == 3
+  expect results.outcomes.map(outcome => outcome.scores.chance_to_reach(3).percent())
+    == ["2.49%", "47.44%", "0.00%", "0.00%", "0.00%"]
+  expect results.outcomes.map(outcome => outcome.own_mark) == [3, 6, 1, 1, 1]
+  expect results.safe_mark == 6 and results.strongest_name() == "tick 1"
+}
+
+test "a habit's chance may equal the limit, and no mark is safe if it's over" {
+  expect analyzed("limit: 1 in 16; {one_in_four.repeat(2)}").safe_mark == 2
+  results = analyzed("limit: 1 in 17; {one_in_four.repeat(2)}")
+  expect results.plain.pass_mark == 2 and results.safe_mark is none
+  expect results.strongest_name() == "tick 1"
+}
+
+test "of habits with the same chance, the first is named" {
+  expect analyzed("limit: 100%; {one_in_four}").strongest_name() == "random"
+  expect analyzed("{one_in_four} matching: Given; reuse: yes; - 1 = a").strongest_name() == "tick 1"
+}
+
+// It has a habit for each option, besides `random`.
+fn selection_of(options: Int) -> Text {
+  wrong = List.filled_by(options - 1, at => "wrong{at}").join(" | ")
+  "selection: Wide; right: a; wrong: {wrong};"
+}
+
+test "a quiz may have 100 habits, counting `random` and the pairs, and no more" {
+  reused = "matching: Reused; reuse: yes; - 1 = a"
+  expect analyzed(selection_of(99)).outcomes.size == 100
+  expect analyzed(selection_of(100)) fails Mistake { line: none, .. }
+  expect analyzed(selection_of(49) + reused).outcomes.size == 100
+  expect analyzed(selection_of(50) + reused) fails Mistake { line: none, .. }
+}
