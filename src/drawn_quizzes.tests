@@ -21,16 +21,7 @@ pub fn draw_quiz(edit rng: Rng) -> DrawnQuiz {
     exercises.push(if is_repeat { exercises[0] } else { draw_exercise(edit rng) })
   }
 
-  var sheets = Map.of_pairs([(0, 1)])
-  for exercise in exercises {
-    var longer = Map<Int, Int>()
-    for so_far, count in sheets {
-      for score in exercise.scores { longer.get_or_insert(so_far + score, 0) += count }
-    }
-
-    sheets = longer
-  }
-
+  sheets = add_up(exercises.map(exercise => exercise.scores))
   var lines: List<Text> = ["title: Drawn"]
   var limit = DrawnLimit { written: "5%", times: 5, out_of: 100 }
   if rng.below(5) > 0 {
@@ -44,6 +35,21 @@ pub fn draw_quiz(edit rng: Rng) -> DrawnQuiz {
   }
 
   DrawnQuiz { file: lines.map(line => typed(edit rng, line)).join(""), exercises, sheets, limit }
+}
+
+// How many ways there are to get each total, by taking one score from each list.
+fn add_up(parts: [List<Int>]) -> Map<Int, Int> {
+  var sheets = Map.of_pairs([(0, 1)])
+  for scores in parts {
+    var longer = Map<Int, Int>()
+    for so_far, count in sheets {
+      for score in scores { longer.get_or_insert(so_far + score, 0) += count }
+    }
+
+    sheets = longer
+  }
+
+  sheets
 }
 
 // It's often exactly the chance of reaching some score, or just under that.
@@ -110,19 +116,26 @@ fn chance(top: Int, bottom: Int, is_exact: Bool) -> Text {
   "{rounded(top * 100, bottom)}%"
 }
 
+fn is_above(top: Int, bottom: Int, other_top: Int, other_bottom: Int) -> Bool {
+  i128(top) * other_bottom > i128(other_top) * bottom
+}
+
 fn DrawnQuiz.full_marks(self) -> Int { @exercises.sum(exercise => exercise.full_marks) }
 
-// Tries each hundredth of a point in turn, and takes the first that's a whole number of steps.
-fn DrawnQuiz.pass_mark(self) -> Int? {
+// Tries each step in turn, and takes the first that meets the limit for all of the guessers.
+fn DrawnQuiz.pass_mark(self, guessers: [Map<Int, Int>]) -> Int? {
   amounts = @exercises.flat_map(exercise => exercise.amounts)
   step = [100, 50, 25, 20, 10, 5, 4, 2].first_where(
     size => amounts.all(amount => amount % size == 0)
   ) else 1
 
-  total = reaching(@sheets, 0)
   for mark in 0..=@full_marks() {
     if mark % step != 0 { continue }
-    if i128(reaching(@sheets, mark)) * @limit.out_of <= i128(total) * @limit.times { return mark }
+    if not guessers.any(
+      sheets => is_above(reaching(sheets, mark), reaching(sheets, 0), @limit.times, @limit.out_of)
+    ) {
+      return mark
+    }
   }
 
   none
@@ -160,7 +173,7 @@ fn DrawnQuiz.random_guessing(self, is_exact: Bool) -> List<Text> {
   }
 
   lines.push("")
-  mark = @pass_mark()
+  mark = @pass_mark([@sheets])
   passes = chance(reaching(@sheets, mark else @full_marks()), total, is_exact)
   if mark is some(lowest) {
     lines.push("Suggested pass mark: {in_points(lowest)} of {out_of}")
@@ -210,6 +223,70 @@ fn DrawnQuiz.ranking(self, is_exact: Bool) -> List<Text> {
       "{index + 1}. Part{index + 1} {share} {average} of {in_points(exercise.full_marks)} "
         + "{perfect} {total.with_commas()}"
     )
+  }
+
+  lines
+}
+
+// ---- The report with --habits
+
+// The habits' names, and how many equally likely guesses of each get each score.
+fn DrawnQuiz.habits(self) -> Map<Text, Map<Int, Int>> {
+  var numbers: List<Int?> = [none]
+  for ticks in 0..=7 {
+    if @exercises.any(exercise => exercise.by_ticks.size > 1 and exercise.by_ticks.has(ticks)) {
+      numbers.push(ticks)
+    }
+  }
+
+  var habits = Map<Text, Map<Int, Int>>()
+  for one_word in [false, true] {
+    if one_word and not @exercises.any(exercise => exercise.permits_reuse) { continue }
+    for ticks in numbers {
+      var parts = List<Text>()
+      if ticks is some(wanted) { parts.push("tick {wanted}") }
+      if one_word { parts.push("one word") }
+      name: Text = if parts.is_empty() { "random" } else { parts.join(", ") }
+      habits[name] = add_up(@exercises.map(exercise => exercise.scores_with(ticks, one_word)))
+    }
+  }
+
+  habits
+}
+
+pub fn DrawnQuiz.report_with_habits(self, is_exact: Bool) -> List<Text> {
+  habits = @habits()
+  suggested = @pass_mark([@sheets]) else @full_marks()
+  var lines = @random_guessing(is_exact)
+  lines.push("")
+  lines.push("Habit Average Reaches {in_points(suggested)} Own mark")
+  for name, sheets in habits {
+    total = reaching(sheets, 0)
+    average =
+      number(sheets.entry_list().sum(entry => entry.key * entry.value), total * 100, is_exact)
+    own: Text = @pass_mark([sheets]).map(mark => in_points(mark)) else "none"
+    lines.push("{name} {average} {chance(reaching(sheets, suggested), total, is_exact)} {own}")
+  }
+
+  safe = @pass_mark(habits.values())
+  var best = "", best_ways = -1, best_total = 1
+  for name, sheets in habits {
+    (ways, total) = (reaching(sheets, safe else @full_marks()), reaching(sheets, 0))
+    if is_above(ways, total, best_ways, best_total) {
+      best = "{chance(ways, total, is_exact)} ({name})"
+      best_ways = ways
+      best_total = total
+    }
+  }
+
+  out_of = in_points(@full_marks())
+  lines.push("")
+  if safe is some(mark) {
+    lines.push("Safe pass mark: {in_points(mark)} of {out_of}")
+    lines.push("The best chance of that or more is {best}.")
+  } else {
+    lines.push("No pass mark is safe at your limit of {@limit.written}.")
+    lines.push("The best chance of even {out_of} of {out_of} is {best}.")
   }
 
   lines

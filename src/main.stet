@@ -4,14 +4,15 @@ import io
 import system
 import ./limit { Limit }
 import ./quiz { Quiz }
-import ./report
+import ./report { Style }
 
 // Works out what guessing would score on a quiz, and suggests a pass mark.
 data Options {
   file: cli.File?,  // the quiz, which is otherwise read from standard input
   // how often guessing may pass, as in 1% or "1 in 20", in place of the quiz's limit
   limit: Limit?,
-  exact: Bool,  // print exact fractions, and not rounded percentages
+  exact: Bool,   // print exact fractions, and not rounded percentages
+  habits: Bool,  // also find a pass mark that's safe from students who guess by habit
 }
 
 Options is cli.Cli { file as "QUIZ", limit as "--limit CHANCE" }
@@ -28,10 +29,13 @@ fn main() -> u8 {
   }
 
   written = quiz.read(input) catch mistake { return report_error(1, "{mistake}") }
-  output = report.write(
-    Quiz { ..written, limit: options.limit else written.limit },
-    if options.exact { :exact } else { :rounded },
-  ) catch mistake {
+  chosen = Quiz { ..written, limit: options.limit else written.limit }
+  style: Style = if options.exact { :exact } else { :rounded }
+  output = (if options.habits {
+    report.write_with_habits(chosen, style)
+  } else {
+    report.write(chosen, style)
+  }) catch mistake {
     return report_error(1, "{mistake}")
   }
 

@@ -73,6 +73,9 @@ test "a drawn quiz keeps its own limit, unless --limit gives another" with scena
     expect without_padding(run_command("", input: drawn.file).stdout) == drawn.report(false)
     overridden = run_command("--exact --limit '{limit.written}'", input: drawn.file)
     expect without_padding(overridden.stdout) == DrawnQuiz { ..drawn, limit }.report(true)
+    with_habits = run_command("--habits --exact --limit '{limit.written}'", input: drawn.file)
+    expect without_padding(with_habits.stdout)
+      == DrawnQuiz { ..drawn, limit }.report_with_habits(true)
   })
 }
 

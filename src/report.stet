@@ -6,6 +6,7 @@ import ./analysis { Analysis }
 import ./distribution { Distribution }
 import ./fraction { Fraction, nat }
 import ./habit { habits_of }
+import ./habit_analysis { HabitAnalysis }
 import ./limit { Limit }
 import ./points { show }
 import ./quiz { Quiz }
@@ -16,14 +17,25 @@ pub type Style = rounded | exact
 
 pub fn write(quiz: Quiz, style: Style) -> Text uses nothing {
   results = analysis.analyze(quiz.exercises, quiz.limit.chance)
+  random_guessing(quiz, results, style) + mention_habits(quiz)
+}
+
+pub fn write_with_habits(quiz: Quiz, style: Style) -> Text uses nothing {
+  results = habit_analysis.analyze(quiz.exercises, quiz.limit.chance)
+  [
+    random_guessing(quiz, results.plain, style),
+    habit_table(results, style),
+    safe_verdict(results, quiz.limit, style),
+  ].join("\n")
+}
+
+fn random_guessing(quiz: Quiz, results: Analysis, style: Style) -> Text {
   [
     summary(quiz, results, style),
     score_table(results.scores, style),
     verdict(results, quiz.limit, style),
     ranking(quiz, results, style),
-  ].join("\n")
-    + warnings(quiz)
-    + mention_habits(quiz)
+  ].join("\n") + warnings(quiz)
 }
 
 fn Style.chance(self, chance: Fraction) -> Text {
@@ -121,4 +133,31 @@ fn warnings(quiz: Quiz) -> Text {
 fn mention_habits(quiz: Quiz) -> Text {
   if habits_of(quiz.exercises).size == 1 { return "" }
   "\nA student with a habit may do better. Check with --habits.\n"
+}
+
+fn habit_table(results: HabitAnalysis, style: Style) -> Text {
+  mark = results.plain.pass_mark else results.plain.full_marks
+  var rows: List<List<Text>> = [["Habit", "Average", "Reaches {show(mark)}", "Own mark"]]
+  for outcome in results.outcomes {
+    rows.push([
+      "{outcome.habit}",
+      style.average(outcome.scores),
+      style.chance(outcome.scores.chance_to_reach(mark)),
+      outcome.own_mark.map(own => show(own)) else "none",
+    ])
+  }
+
+  unicode.format_table(rows, [:left, :right, :right, :right])
+}
+
+fn safe_verdict(results: HabitAnalysis, limit: Limit, style: Style) -> Text {
+  out_of = show(results.plain.full_marks)
+  strongest = results.outcomes[results.strongest]
+  chance = strongest.scores.chance_to_reach(results.safe_mark else results.plain.full_marks)
+  best = "{style.chance(chance)} ({strongest.habit})"
+  mark = results.safe_mark
+    else return "No pass mark is safe at your limit of {limit}.\n"
+      + "The best chance of even {out_of} of {out_of} is {best}.\n"
+
+  "Safe pass mark: {show(mark)} of {out_of}\nThe best chance of that or more is {best}.\n"
 }

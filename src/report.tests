@@ -60,6 +60,8 @@ fn check_drawn_quiz(seed: Int) {
     // The file is on both sides so that a failure shows it.
     expect (drawn.file, without_padding(write(parsed, style)))
       == (drawn.file, drawn.report(is_exact: style == :exact))
+    expect (drawn.file, without_padding(write_with_habits(parsed, style)))
+      == (drawn.file, drawn.report_with_habits(is_exact: style == :exact))
   }
 }
 
