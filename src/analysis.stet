@@ -2,7 +2,7 @@
 import ./credit { is_step }
 import ./distribution { AnyGuesses, Distribution, all_describe, all_together }
 import ./exercise { Exercise }
-import ./fraction { Fraction, nat }
+import ./fraction { Fraction }
 import ./pass_mark
 import ./points { Points }
 
@@ -164,11 +164,7 @@ fn Guessability.new(number: Int, exercise: Exercise) -> Guessability {
   full_marks = exercise.full_marks()
   proof distribution.chances_count_guesses(scores, exercise.guesses(), full_marks)
   proof distribution.hundredths_add_up_guesses(scores, exercise.guesses())
-  share = Fraction {
-    numerator: scores.points_in_hundredths(),
-    denominator: scores.total.mul(nat(full_marks.units)),
-  }
-
+  share = scores.share(full_marks)
   chance_of_full_marks = scores.chance_to_reach(full_marks)
   Guessability { number, scores, full_marks, share, chance_of_full_marks }
 }

@@ -207,3 +207,11 @@ pub fn Distribution.average(self) -> Fraction {
 
   Fraction { numerator: @points_in_hundredths(), denominator: @total.mul(nat(100)) }
 }
+
+// How much of the full marks a guess gets, on average.
+pub fn Distribution.share(self, full_marks: Points) -> Fraction {
+  claim result.numerator.value() == @hundredths()
+    and result.denominator.value() == @total.value() * full_marks.units
+
+  Fraction { numerator: @points_in_hundredths(), denominator: @total.mul(nat(full_marks.units)) }
+}

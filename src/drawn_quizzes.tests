@@ -289,5 +289,30 @@ pub fn DrawnQuiz.report_with_habits(self, is_exact: Bool) -> List<Text> {
     lines.push("The best chance of even {out_of} of {out_of} is {best}.")
   }
 
+  raised = @raised_shares(is_exact)
+  if not raised.is_empty() { lines.push("") }
+  lines + raised
+}
+
+fn DrawnQuiz.raised_shares(self, is_exact: Bool) -> List<Text> {
+  var lines = List<Text>()
+  for index, exercise in @exercises {
+    var rivals =
+      exercise.by_ticks.keys().sorted().map(made => ("tick {made}", exercise.by_ticks[made]))
+    rivals.push(("one word", exercise.scores_with(none, one_word: true)))
+    var best_name = "", best = copy exercise.scores
+    for (name, scores) in rivals {
+      if is_above(scores.sum(), scores.size, best.sum(), best.size) {
+        best_name = name
+        best = scores
+      }
+    }
+
+    if best_name.is_empty() { continue }
+    from = chance(exercise.scores.sum(), exercise.scores.size * exercise.full_marks, is_exact)
+    to = chance(best.sum(), best.size * exercise.full_marks, is_exact)
+    lines.push("Exercise {index + 1}: {best_name} raises its share from {from} to {to}.")
+  }
+
   lines
 }

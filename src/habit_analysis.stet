@@ -3,7 +3,7 @@ import ./analysis { Analysis }
 import ./distribution { Distribution }
 import ./exercise { Exercise }
 import ./fraction { Fraction, first_largest }
-import ./habit { Habit, habits_of }
+import ./habit { Habit, at_random, habits_of }
 import ./habit_scores { scores_by_habit }
 import ./outline { Mistake }
 import ./pass_mark
@@ -13,12 +13,16 @@ const most_habits = 100
 
 pub data Outcome { habit: Habit, scores: Distribution, own_mark: Points? }
 
+// The habit that raises an exercise's share most, as it's really carried out there.
+pub data Raise { habit: Habit, share: Fraction }
+
 pub data HabitAnalysis {
   plain: Analysis,  // The results without any habits.
   outcomes: List<Outcome>,
   safe_mark: Points?,
   // The first outcome with the best chance of the safe mark, or of full marks if none is safe.
   strongest: Size,
+  raises: List<Raise?>,  // For each exercise, in the quiz's order.
 }
 
 // An exercise, and what each habit scores on it.
@@ -51,10 +55,21 @@ pub fn analyze(exercises: [Exercise], limit: Fraction) -> HabitAnalysis {
   strongest = first_largest(
     outcomes.map(outcome => outcome.scores.chance_to_reach(safe_mark else plain.full_marks))
   )
-  HabitAnalysis { plain, outcomes, safe_mark, strongest }
+  raises = counted.map(part => part.best_raise())
+  HabitAnalysis { plain, outcomes, safe_mark, strongest, raises }
 }
 
 fn Counted.scores(self, habit: Habit) -> Distribution { @by_habit[habit.within(@exercise.task)] }
+
+// A tie goes to the earlier habit, which is `random` or else the one with fewer ticks.
+fn Counted.best_raise(self) -> Raise? {
+  habits = habits_of([@exercise])
+  full_marks = @exercise.full_marks()
+  shares = habits.map(habit => @by_habit[habit].share(full_marks))
+  best = first_largest(shares)
+  if habits[best] == at_random { return none }
+  Raise { habit: habits[best], share: shares[best] }
+}
 
 // What each habit scores on the whole quiz. Most habits differ only in their ticks, so they share
 // the work of adding up the exercises where ticks make no difference.

@@ -31,6 +31,27 @@ test "of habits with the same chance, the first is named" {
   expect analyzed("{one_in_four} matching: Given; reuse: yes; - 1 = a").strongest_name() == "tick 1"
 }
 
+fn raisers(text: Str) -> List<Text> {
+  analyzed(text).raises.map(raise => raise.map(best => "{best.habit}") else "")
+}
+
+test "a share is raised by the ticks really made, and the fewest on a tie" {
+  // Two ticks and three both get this one's point for certain.
+  lenient = "selection: Lenient; right: a | b; wrong: c; score: 1 if at most 2 mistakes;"
+  expect raisers(lenient) == ["tick 2"]
+  generous = "selection: Generous; right: a; wrong: b; score: 1 per right;"
+  expect raisers(generous + one_in_four) == ["tick 2", "tick 1"]
+}
+
+test "a share that's only matched isn't raised, and one that's raised by a hair is" {
+  expect raisers("matching: Even; reuse: yes; - 1 = a; - 2 = b") == [""]
+
+  // Only one sheet in a million scores nothing, so every share rounds to the same figure.
+  right = List.filled_by(19, at => "right{at}").join(" | ")
+  expect raisers("selection: Hair; right: {right}; wrong: a; score: 1 if at most 19 mistakes")
+    == ["tick 2"]
+}
+
 // It has a habit for each option, besides `random`.
 fn selection_of(options: Int) -> Text {
   wrong = List.filled_by(options - 1, at => "wrong{at}").join(" | ")

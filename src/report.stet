@@ -26,7 +26,7 @@ pub fn write_with_habits(quiz: Quiz, style: Style) -> Text uses nothing {
     random_guessing(quiz, results.plain, style),
     habit_table(results, style),
     safe_verdict(results, quiz.limit, style),
-  ].join("\n")
+  ].join("\n") + raised_shares(results, style)
 }
 
 fn random_guessing(quiz: Quiz, results: Analysis, style: Style) -> Text {
@@ -160,4 +160,17 @@ fn safe_verdict(results: HabitAnalysis, limit: Limit, style: Style) -> Text {
       + "The best chance of even {out_of} of {out_of} is {best}.\n"
 
   "Safe pass mark: {show(mark)} of {out_of}\nThe best chance of that or more is {best}.\n"
+}
+
+fn raised_shares(results: HabitAnalysis, style: Style) -> Text {
+  var text = ""
+  for index, part in results.plain.parts {
+    raise = results.raises[index] else continue
+    text.add(
+      "Exercise {part.number}: {raise.habit} raises its share "
+        + "from {style.chance(part.share)} to {style.chance(raise.share)}.\n"
+    )
+  }
+
+  if text.is_empty() { "" } else { "\n{text}" }
 }
