@@ -28,7 +28,7 @@ pub data HabitAnalysis {
 // An exercise, and what each habit scores on it.
 data Counted { exercise: Exercise, by_habit: Map<Habit, Distribution> }
 
-// It fails if there are too many habits, or else if an exercise is too large to count.
+// It fails if there are too many habits, or else at the first exercise that's too large to count.
 pub fn analyze(exercises: [Exercise], limit: Fraction) -> HabitAnalysis {
   habits = habits_of(exercises)
   if habits.size > most_habits {
@@ -39,7 +39,16 @@ pub fn analyze(exercises: [Exercise], limit: Fraction) -> HabitAnalysis {
     }
   }
 
-  plain = analysis.analyze(exercises, limit)
+  plain = analysis.analyze(exercises, limit) catch too_large {
+    // The first has to be named, and an earlier one may be too large only with its habits.
+    for exercise in exercises {
+      if exercise.line == too_large.line { break }
+      habit_scores.check_size(exercise)
+    }
+
+    fail too_large
+  }
+
   var counted = List<Counted>()
   for at, exercise in exercises {
     counted.push(Counted { exercise, by_habit: scores_by_habit(exercise, plain.parts[at].scores) })

@@ -31,3 +31,11 @@ pub fn scores_by_habit(
 
   scores
 }
+
+// Fails if the exercise's habits are too much work, given that it can be counted without them.
+// Ticks take the same steps as a random guess, so only `one word` can be.
+pub fn check_size(exercise: Exercise) {
+  :with_reuse(board) = exercise.task else return
+  var budget = Budget(exercise.line)
+  _ = one_word.count(board, edit budget)
+}

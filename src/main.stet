@@ -28,7 +28,10 @@ fn main() -> u8 {
     return report_error(2, "{e}")
   }
 
-  written = quiz.read(input) catch mistake { return report_error(1, "{mistake}") }
+  written = quiz.read(input, with_habits: options.habits) catch mistake {
+    return report_error(1, "{mistake}")
+  }
+
   chosen = Quiz { ..written, limit: options.limit else written.limit }
   style: Style = if options.exact { :exact } else { :rounded }
   output = (if options.habits {

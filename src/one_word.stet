@@ -8,6 +8,9 @@ import ./board { Blank, Board }
 import ./budget { Budget }
 import ./polynomial { Polynomial }
 
+// Most coefficients here are short, so making one costs more than its digits do.
+const steps_for_coefficient = 5
+
 // Counts the guesses with no blanks right, with one right, and so on.
 pub fn count(board: Board, edit budget: Budget) -> List<Nat> {
   require board.clashes.is_empty()
@@ -28,7 +31,7 @@ fn count_for_word(blanks: [Blank], choices: [Int], word: Size, edit budget: Budg
   // The blanks that the word gets right are added last, which keeps the polynomial short.
   var guessed = Polynomial.of([1]), right: Size = 0
   for at, blank in blanks {
-    budget.spend(guessed.footprint())
+    budget.spend(guessed.footprint() + guessed.coefficients.size * steps_for_coefficient)
     if blank.fits[word] {
       guessed.scale(choices[at])
       if word == blank.answer { right += 1 }

@@ -1,5 +1,6 @@
 // Reads a whole quiz file. README.md describes the format.
 import ./exercise { Exercise }
+import ./habit_scores
 import ./limit { Limit, expected_limit }
 import ./outline { Line, Mistake, Outline, Section, check_keys, setting }
 import ./read_bank
@@ -10,7 +11,8 @@ import ./run_on
 
 pub data Quiz { title: Text?, limit: Limit, exercises: List<Exercise> }
 
-pub fn read(bytes: [u8]) -> Quiz uses nothing {
+// `with_habits` only affects which exercise is named, if one is too large to read.
+pub fn read(bytes: [u8], with_habits: Bool = false) -> Quiz uses nothing {
   text = bytes.utf8()
     else fail Mistake { line: none, message: "the quiz has to be saved as UTF-8 text" }
   file = outline.read(text)
@@ -18,7 +20,11 @@ pub fn read(bytes: [u8]) -> Quiz uses nothing {
     reading_cost.check(section) catch too_large {
       // The first has to be named, and counting may show that an earlier one is too large.
       earlier = read_strictly(Outline { ..file, sections: file.sections[..at] })
-      for exercise in earlier.exercises { _ = exercise.scores() }
+      for exercise in earlier.exercises {
+        _ = exercise.scores()
+        if with_habits { habit_scores.check_size(exercise) }
+      }
+
       fail too_large
     }
   }
