@@ -1,7 +1,8 @@
 // What each habit scores on one exercise.
 import ./budget { Budget, most_steps }
+import ./credit { tallies }
 import ./distribution { Distribution }
-import ./exercise { Exercise, score_tallies, tally_blanks }
+import ./exercise { AnySheets, Exercise, score_tallies, tally_blanks }
 import ./habit { Habit, at_random }
 import ./one_word
 
@@ -12,18 +13,29 @@ pub fn scores_by_habit(
   random: Distribution,
   steps: Int = most_steps,
 ) -> Map<Habit, Distribution> {
+  proved require random.describes(exercise.guesses())
+  claim if succeeds {
+    every habit, scored in result { scored.describes(habit.guesses(exercise)) }
+  }
+
   var budget = Budget(exercise.line, steps), scores = Map<Habit, Distribution>()
   scores[at_random] = random
   match exercise.task {
     :each_word_once(_) => {}
     :with_reuse(board) => {
       counts = tally_blanks(board, one_word.count(board, edit budget))
+      spec sheets = AnySheets { marked: Habit { one_word: true }.marked_sheets(exercise.task) }
+      prove tallies(counts, sheets.marked)
       scores[Habit { one_word: true }] = score_tallies(counts, exercise.credit)
     }
     :selection(selection) => if selection.has_choice_of_ticks() {
       counts = selection.count(edit budget)
       for ticks in selection.fewest..=selection.most_ticks() {
+        invariant every habit, scored in scores { scored.describes(habit.guesses(exercise)) }
+
         ticked = counts.filter(row => row.0.right + row.0.wrong == ticks)
+        spec sheets = AnySheets { marked: Habit { ticks }.marked_sheets(exercise.task) }
+        prove tallies(ticked, sheets.marked)
         scores[Habit { ticks }] = score_tallies(ticked, exercise.credit)
       }
     }

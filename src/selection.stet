@@ -11,12 +11,23 @@ part proofs/selection
 pub data Selection { right: Size, wrong: Size, fewest: Size, most: Size }
   where fewest <= right <= most
 
+pub spec fn Selection.allows_ticks(self, ticks: Int) -> Bool {
+  @fewest <= ticks <= @most and ticks <= @right + @wrong
+}
+
 // The most ticks that both `choose` and the hints allow.
 pub fn Selection.most_ticks(self) -> Size { min(@most, @right + @wrong) }
 
 pub fn Selection.has_choice_of_ticks(self) -> Bool { @fewest < @most_ticks() }
 
-pub fn Selection.nearest_ticks(self, wanted: Size) -> Size { wanted.clamp(@fewest, @most_ticks()) }
+pub fn Selection.nearest_ticks(self, wanted: Size) -> Size {
+  claim @allows_ticks(result)
+  claim every other: Size {
+    if @allows_ticks(other) and other != result { (result - wanted).abs() < (other - wanted).abs() }
+  }
+
+  wanted.clamp(@fewest, @most_ticks())
+}
 
 // For each way to tick some of these options, how many it ticks. A tick is a 1 on the sheet.
 pub spec fn ticks_among(options: Int) -> List<Int> {
