@@ -92,6 +92,11 @@ pub fn analyze(exercises: [Exercise], limit: Fraction) -> Analysis {
     }
   }
 
+  claim if succeeds {
+    result.parts.size == exercises.size
+      and every at, part in result.parts { part.number == at + 1 and part.is_about(exercises) }
+  }
+
   // The ranking has each exercise once, with its own scores.
   claim if succeeds {
     is_permutation(result.ranking.map(part => part.number), range_list(1, exercises.size + 1))

@@ -29,9 +29,16 @@ pub fn Fraction.compare(self, other: Fraction) -> Int {
 // The position of the largest, or of the first of those that tie for it.
 pub fn first_largest(fractions: [Fraction]) -> Size {
   require not fractions.is_empty()
+  claim result < fractions.size
+  claim every fraction in fractions { not fraction.is_above(fractions[result]) }
+  claim every at in 0..result { fractions[result].is_above(fractions[at]) }
 
   var largest: Size = 0
   for at, fraction in fractions {
+    invariant largest < fractions.size and largest <= at
+    invariant every done in 0..at { not fractions[done].is_above(fractions[largest]) }
+    invariant every earlier in 0..largest { fractions[largest].is_above(fractions[earlier]) }
+
     if fraction.compare(fractions[largest]) > 0 { largest = at }
   }
 

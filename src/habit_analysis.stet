@@ -1,6 +1,6 @@
 // Works out what each habit would score on a quiz, and the pass mark that's safe from them all.
-import ./analysis { Analysis }
-import ./distribution { Distribution }
+import ./analysis { Analysis, rarely_reach }
+import ./distribution { AnyGuesses, Distribution, all_describe, all_together }
 import ./exercise { Exercise }
 import ./fraction { Fraction, first_largest }
 import ./habit { Habit, at_random, habits_of }
@@ -8,6 +8,8 @@ import ./habit_scores { scores_by_habit }
 import ./outline { Mistake }
 import ./pass_mark
 import ./points { Points }
+
+part proofs/habit_analysis
 
 const most_habits = 100
 
@@ -26,10 +28,90 @@ pub data HabitAnalysis {
 }
 
 // An exercise, and what each habit scores on it.
-data Counted { exercise: Exercise, by_habit: Map<Habit, Distribution> }
+type Counted { exercise: Exercise, by_habit: Map<Habit, Distribution> }
+  claim every habit, scores in @by_habit { scores.describes(habit.guesses(@exercise)) }
+
+// The total score of each way that the habit may fill in the whole quiz. Each is as likely as the
+// next.
+pub spec fn guesses_with(habit: Habit, exercises: [Exercise]) -> List<Points> {
+  all_together(exercises.map(exercise => habit.guesses(exercise)))
+}
+
+// The mark is the lowest step that the guesses rarely reach. If it's none, no mark would do.
+pub spec fn is_own_mark(
+  mark: Points?,
+  guesses: [Points],
+  limit: Fraction,
+  plain: Analysis,
+) -> Bool {
+  lowest = mark else return not rarely_reach(guesses, plain.full_marks, limit)
+  0 <= lowest <= plain.full_marks
+    and plain.step > 0
+    and lowest.units % plain.step.units == 0
+    and rarely_reach(guesses, lowest, limit)
+    and (lowest == 0 or not rarely_reach(guesses, lowest - plain.step, limit))
+}
+
+pub spec fn Outcome.is_about(
+  self,
+  exercises: [Exercise],
+  limit: Fraction,
+  plain: Analysis,
+) -> Bool {
+  guesses = guesses_with(@habit, exercises)
+  @scores.describes(guesses)
+    and @scores.total.value() == guesses.size
+    and is_own_mark(@own_mark, guesses, limit, plain)
+}
 
 // It fails if there are too many habits, or else at the first exercise that's too large to count.
 pub fn analyze(exercises: [Exercise], limit: Fraction) -> HabitAnalysis {
+  claim if succeeds { identical(result.plain, analysis.analyze(exercises, limit)) }
+
+  // There's an outcome for each of the quiz's habits, and for no other.
+  claim if succeeds {
+    every habit: Habit {
+      habit.is_for(exercises) == result.outcomes.any(outcome => outcome.habit == habit)
+    }
+  }
+
+  claim if succeeds {
+    every outcome in result.outcomes { outcome.is_about(exercises, limit, result.plain) }
+  }
+
+  // The safe mark can be earned, and no habit reaches it more often than the limit.
+  claim if succeeds and result.safe_mark is some(mark) {
+    0 <= mark <= result.plain.full_marks and mark.units % result.plain.step.units == 0
+  }
+
+  claim if succeeds and result.safe_mark is some(mark) {
+    every habit: Habit {
+      if habit.is_for(exercises) { rarely_reach(guesses_with(habit, exercises), mark, limit) }
+    }
+  }
+
+  // Some habit reaches each lower step too often.
+  claim if succeeds and result.safe_mark is some(mark) {
+    every lower: Points {
+      if 0 <= lower <= mark - result.plain.step {
+        any outcome in result.outcomes {
+          not rarely_reach(guesses_with(outcome.habit, exercises), lower, limit)
+        }
+      }
+    }
+  }
+
+  // The tutor is told that nothing is safe only if no mark is, even one between the steps.
+  claim if succeeds and result.safe_mark is none {
+    every mark: Points {
+      if mark <= result.plain.full_marks {
+        any outcome in result.outcomes {
+          not rarely_reach(guesses_with(outcome.habit, exercises), mark, limit)
+        }
+      }
+    }
+  }
+
   habits = habits_of(exercises)
   if habits.size > most_habits {
     fail Mistake {
@@ -51,16 +133,42 @@ pub fn analyze(exercises: [Exercise], limit: Fraction) -> HabitAnalysis {
 
   var counted = List<Counted>()
   for at, exercise in exercises {
+    invariant counted.size == at
+      and every done, part in counted { identical(part.exercise, exercises[done]) }
+
     counted.push(Counted { exercise, by_habit: scores_by_habit(exercise, plain.parts[at].scores) })
   }
 
   var outcomes = List<Outcome>()
   for at, scores in take quiz_scores(counted, habits) {
+    invariant outcomes.size == at and every done, outcome in outcomes {
+      outcome.habit == habits[done] and outcome.is_about(exercises, limit, plain)
+    }
+
+    spec guesses = guesses_with(habits[at], exercises)
+    prove counted.map(part => habits[at].guesses(part.exercise))
+      == exercises.map(exercise => habits[at].guesses(exercise))
+    prove scores.describes(guesses)
     own_mark = pass_mark.lowest(scores, limit, plain.step, plain.full_marks)
+    proof lowest_is_own_mark(own_mark, scores, guesses, limit, plain)
     outcomes.push(Outcome { habit: habits[at], scores, own_mark })
   }
 
   safe_mark = highest_mark(outcomes)
+  prove if safe_mark is some(mark) {
+    every outcome in outcomes {
+      rarely_reach(guesses_with(outcome.habit, exercises), mark, limit)
+    }
+  } by {
+    if safe_mark is some(mark) { highest_is_safe(outcomes, mark, exercises, limit, plain) }
+  }
+
+  proof if safe_mark is some(mark) {
+    none_lower_is_safe(outcomes, mark, exercises, limit, plain)
+  } else {
+    none_is_safe(outcomes, exercises, limit, plain)
+  }
+
   strongest = first_largest(
     outcomes.map(outcome => outcome.scores.chance_to_reach(safe_mark else plain.full_marks))
   )
@@ -68,7 +176,11 @@ pub fn analyze(exercises: [Exercise], limit: Fraction) -> HabitAnalysis {
   HabitAnalysis { plain, outcomes, safe_mark, strongest, raises }
 }
 
-fn Counted.scores(self, habit: Habit) -> Distribution { @by_habit[habit.within(@exercise.task)] }
+fn Counted.scores(self, habit: Habit) -> Distribution {
+  claim result.describes(habit.guesses(@exercise))
+
+  @by_habit[habit.within(@exercise.task)]
+}
 
 // A tie goes to the earlier habit, which is `random` or else the one with fewer ticks.
 fn Counted.best_raise(self) -> Raise? {
@@ -83,16 +195,55 @@ fn Counted.best_raise(self) -> Raise? {
 // What each habit scores on the whole quiz. Most habits differ only in their ticks, so they share
 // the work of adding up the exercises where ticks make no difference.
 fn quiz_scores(counted: [Counted], habits: [Habit]) -> List<Distribution> {
+  claim result.size == habits.size
+  claim every at, sum in result {
+    sum.describes(all_together(counted.map(part => habits[at].guesses(part.exercise))))
+  }
+
   ticked = counted.filter(part => part.exercise.task.has_choice_of_ticks())
   others = counted.filter(part => not part.exercise.task.has_choice_of_ticks())
   var shared = Map<Habit, Distribution>(), totals = List<Distribution>()
-  for habit in habits {
-    unticked = Habit { ..habit, ticks: none }
-    if not shared.has(unticked) {
-      shared[unticked] = distribution.combine(others.map(part => part.scores(unticked)))
+  for at, habit in habits {
+    invariant totals.size == at and every done, sum in totals {
+      sum.describes(all_together(counted.map(part => habits[done].guesses(part.exercise))))
     }
 
-    totals.push(distribution.combine([shared[unticked]] + ticked.map(part => part.scores(habit))))
+    invariant every known, sum in shared {
+      sum.describes(all_together(others.map(part => known.guesses(part.exercise))))
+    }
+
+    unticked = Habit { ..habit, ticks: none }
+    if not shared.has(unticked) {
+      spec guesses = AnyGuesses { by_part: others.map(part => unticked.guesses(part.exercise)) }
+      parts = others.map(part => part.scores(unticked))
+      prove all_describe(parts, guesses.by_part)
+      shared[unticked] = distribution.combine(parts)
+    }
+
+    prove others.map(part => unticked.guesses(part.exercise))
+        == others.map(part => habit.guesses(part.exercise)) by {
+      prove every part in others {
+        unticked.guesses(part.exercise) == habit.guesses(part.exercise)
+      } by {
+        ticks_need_a_choice(habit, part.exercise)
+      }
+    }
+
+    parts = [shared[unticked]] + ticked.map(part => part.scores(habit))
+    spec guesses = AnyGuesses {
+      by_part: [all_together(others.map(part => habit.guesses(part.exercise)))]
+        + ticked.map(part => habit.guesses(part.exercise)),
+    }
+
+    prove all_describe(parts, guesses.by_part)
+    total = distribution.combine(parts)
+    proof distribution.parts_can_be_regrouped(
+      total,
+      counted,
+      part => part.exercise.task.has_choice_of_ticks(),
+      part => habit.guesses(part.exercise),
+    )
+    totals.push(total)
   }
 
   totals
@@ -100,6 +251,9 @@ fn quiz_scores(counted: [Counted], habits: [Habit]) -> List<Distribution> {
 
 // Returns none if any habit has no mark of its own.
 fn highest_mark(outcomes: [Outcome]) -> Points? {
+  claim (result is none) == outcomes.any(outcome => outcome.own_mark is none)
+  claim if result is some(mark) { is_highest(mark, outcomes) }
+
   var highest: Points = 0
   for outcome in outcomes { highest = max(highest, try outcome.own_mark) }
   highest
