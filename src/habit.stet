@@ -80,6 +80,7 @@ pub spec fn Habit.is_for(self, exercises: [Exercise]) -> Bool {
 
 // The habits for a quiz with these exercises, in the report's order.
 pub fn habits_of(exercises: [Exercise]) -> List<Habit> {
+  claim result.first() == at_random
   claim every habit in result { habit.is_for(exercises) }
   claim every habit: Habit {
     if habit.is_for(exercises) { result.has(habit) }

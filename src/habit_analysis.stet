@@ -64,6 +64,28 @@ pub spec fn Outcome.is_about(
     and is_own_mark(@own_mark, guesses, limit, plain)
 }
 
+pub spec fn Outcome.reaches_more_often(self, other: Outcome, mark: Points) -> Bool {
+  @scores.ways_to_reach(mark) * other.scores.total.value()
+    > other.scores.ways_to_reach(mark) * @scores.total.value()
+}
+
+// The first habit has the higher average in this exercise.
+pub spec fn scores_more(habit: Habit, other: Habit, exercise: Exercise) -> Bool {
+  habit.guesses(exercise).sum(got => got.units) * other.guesses(exercise).size
+    > other.guesses(exercise).sum(got => got.units) * habit.guesses(exercise).size
+}
+
+// No habit does better than the raise's, or than `random` if there's no raise.
+pub spec fn is_best_raise(raise: Raise?, exercise: Exercise) -> Bool {
+  best = raise else return every habit: Habit { not scores_more(habit, at_random, exercise) }
+  guesses = best.habit.guesses(exercise)
+  best.habit.is_for([exercise])
+    and scores_more(best.habit, at_random, exercise)
+    and (every habit: Habit { not scores_more(habit, best.habit, exercise) })
+    and best.share.numerator.value() == guesses.sum(got => got.units)
+    and best.share.denominator.value() == guesses.size * exercise.perfect_score().units
+}
+
 // It fails if there are too many habits, or else at the first exercise that's too large to count.
 pub fn analyze(exercises: [Exercise], limit: Fraction) -> HabitAnalysis {
   claim if succeeds { identical(result.plain, analysis.analyze(exercises, limit)) }
@@ -110,6 +132,21 @@ pub fn analyze(exercises: [Exercise], limit: Fraction) -> HabitAnalysis {
         }
       }
     }
+  }
+
+  // No habit has a better chance than the one that's named, and none before it has as good a one.
+  claim if succeeds {
+    mark = result.safe_mark else result.plain.full_marks
+    result.strongest < result.outcomes.size and every at, outcome in result.outcomes {
+      named = result.outcomes[result.strongest]
+      not outcome.reaches_more_often(named, mark)
+        and (at >= result.strongest or named.reaches_more_often(outcome, mark))
+    }
+  }
+
+  claim if succeeds {
+    result.raises.size == exercises.size
+      and every at, raise in result.raises { is_best_raise(raise, exercises[at]) }
   }
 
   habits = habits_of(exercises)
@@ -184,10 +221,17 @@ fn Counted.scores(self, habit: Habit) -> Distribution {
 
 // A tie goes to the earlier habit, which is `random` or else the one with fewer ticks.
 fn Counted.best_raise(self) -> Raise? {
+  claim is_best_raise(result, @exercise)
+
   habits = habits_of([@exercise])
   full_marks = @exercise.full_marks()
-  shares = habits.map(habit => @by_habit[habit].share(full_marks))
+  shares = habits.map(habit => @scores(habit).share(full_marks))
   best = first_largest(shares)
+  prove every at, share in shares { is_share(share, habits[at], @exercise) } by {
+    share_counts_guesses(@scores(habits[at]), habits[at], @exercise)
+  }
+
+  proof largest_share_is_best(shares, habits, best, @exercise)
   if habits[best] == at_random { return none }
   Raise { habit: habits[best], share: shares[best] }
 }

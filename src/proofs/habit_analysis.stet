@@ -105,3 +105,57 @@ proof fn none_is_safe(
     }
   }
 }
+
+spec fn is_share(share: Fraction, habit: Habit, exercise: Exercise) -> Bool {
+  guesses = habit.guesses(exercise)
+  share.numerator.value() == guesses.sum(got => got.units)
+    and share.denominator.value() == guesses.size * exercise.perfect_score().units
+}
+
+proof fn share_counts_guesses(scores: Distribution, habit: Habit, exercise: Exercise) {
+  require scores.describes(habit.guesses(exercise))
+  claim scores.total.value() == habit.guesses(exercise).size
+    and scores.hundredths() == habit.guesses(exercise).sum(got => got.units)
+
+  distribution.chances_count_guesses(scores, habit.guesses(exercise), 0)
+  distribution.hundredths_add_up_guesses(scores, habit.guesses(exercise))
+}
+
+proof fn compare_shares(
+  share: Fraction,
+  habit: Habit,
+  other_share: Fraction,
+  other: Habit,
+  exercise: Exercise,
+) {
+  require is_share(share, habit, exercise), is_share(other_share, other, exercise)
+  claim share.is_above(other_share) == scores_more(habit, other, exercise)
+
+  prove exercise.perfect_score().units > 0
+}
+
+// Whatever a habit comes to in an exercise is one of that exercise's own habits.
+proof fn comes_to_own_habit(habit: Habit, exercise: Exercise) {
+  claim habit.within(exercise.task).is_for([exercise])
+  claim habit.within(exercise.task).guesses(exercise) == habit.guesses(exercise)
+}
+
+proof fn largest_share_is_best(shares: [Fraction], habits: [Habit], best: Int, exercise: Exercise) {
+  require shares.size == habits.size, 0 <= best < habits.size, habits[0] == at_random
+  require every habit: Habit {
+    if habit.is_for([exercise]) { habits.has(habit) }
+  }
+
+  require every at, share in shares { is_share(share, habits[at], exercise) }
+  require every share in shares { not share.is_above(shares[best]) }
+  require best == 0 or shares[best].is_above(shares[0])
+  claim best == 0 or scores_more(habits[best], at_random, exercise)
+  claim every habit: Habit { not scores_more(habit, habits[best], exercise) } by {
+    comes_to_own_habit(habit, exercise)
+    if habits.find(habit.within(exercise.task)) is some(at) {
+      compare_shares(shares[at], habits[at], shares[best], habits[best], exercise)
+    }
+  }
+
+  compare_shares(shares[best], habits[best], shares[0], at_random, exercise)
+}
