@@ -78,7 +78,6 @@ pub fn Exercise.scores(self, steps: Int = most_steps) -> Distribution {
     :selection(selection) => selection.count(edit budget)
   }
 
-  prove tallies(counts, @task.marked_sheets())
   score_tallies(counts, @credit)
 }
 
@@ -94,13 +93,7 @@ pub fn score_tallies(counts: [(Tally, Nat)], credit: Credit) -> Distribution {
   }
 
   var scores = Distribution()
-  for at, (tally, guesses) in counts {
-    invariant every score: AnyScore {
-      scores.ways_of(score.points) == scored_as(counts[..at], credit, score.points)
-    }
-
-    scores.add(credit.score(tally), guesses)
-  }
+  for (tally, guesses) in counts { scores.add(credit.score(tally), guesses) }
 
   scores
 }

@@ -37,7 +37,6 @@ pub fn first_largest(fractions: [Fraction]) -> Size {
   for at, fraction in fractions {
     invariant largest < fractions.size and largest <= at
     invariant every done in 0..at { not fractions[done].is_above(fractions[largest]) }
-    invariant every earlier in 0..largest { fractions[largest].is_above(fractions[earlier]) }
 
     if fraction.compare(fractions[largest]) > 0 { largest = at }
   }

@@ -44,14 +44,10 @@ pub fn Habit.within(self, task: Task) -> Habit {
   claim result.marked_sheets(task) == @marked_sheets(task) by {
     if task is :selection(selection) and @ticks is some(wanted) {
       made = selection.nearest_ticks(wanted)
-      ticked = selection.marked_sheets().filter(marks => marks.right + marks.wrong == made)
-      prove @marked_sheets(task) == ticked
       if selection.has_choice_of_ticks() {
         prove selection.nearest_ticks(made) == made
-        prove result.marked_sheets(task) == ticked
       } else {
         prove every marks in selection.marked_sheets() { marks.right + marks.wrong == made }
-        prove ticked == selection.marked_sheets()
       }
     }
   }

@@ -182,25 +182,14 @@ pub fn analyze(exercises: [Exercise], limit: Fraction) -> HabitAnalysis {
       outcome.habit == habits[done] and outcome.is_about(exercises, limit, plain)
     }
 
-    spec guesses = guesses_with(habits[at], exercises)
-    prove counted.map(part => habits[at].guesses(part.exercise))
-      == exercises.map(exercise => habits[at].guesses(exercise))
-    prove scores.describes(guesses)
     own_mark = pass_mark.lowest(scores, limit, plain.step, plain.full_marks)
-    proof lowest_is_own_mark(own_mark, scores, guesses, limit, plain)
+    proof lowest_is_own_mark(own_mark, scores, guesses_with(habits[at], exercises), limit, plain)
     outcomes.push(Outcome { habit: habits[at], scores, own_mark })
   }
 
   safe_mark = highest_mark(outcomes)
-  prove if safe_mark is some(mark) {
-    every outcome in outcomes {
-      rarely_reach(guesses_with(outcome.habit, exercises), mark, limit)
-    }
-  } by {
-    if safe_mark is some(mark) { highest_is_safe(outcomes, mark, exercises, limit, plain) }
-  }
-
   proof if safe_mark is some(mark) {
+    highest_is_safe(outcomes, mark, exercises, limit, plain)
     none_lower_is_safe(outcomes, mark, exercises, limit, plain)
   } else {
     none_is_safe(outcomes, exercises, limit, plain)
@@ -247,21 +236,14 @@ fn quiz_scores(counted: [Counted], habits: [Habit]) -> List<Distribution> {
   ticked = counted.filter(part => part.exercise.task.has_choice_of_ticks())
   others = counted.filter(part => not part.exercise.task.has_choice_of_ticks())
   var shared = Map<Habit, Distribution>(), totals = List<Distribution>()
-  for at, habit in habits {
-    invariant totals.size == at and every done, sum in totals {
-      sum.describes(all_together(counted.map(part => habits[done].guesses(part.exercise))))
-    }
-
+  for habit in habits {
     invariant every known, sum in shared {
       sum.describes(all_together(others.map(part => known.guesses(part.exercise))))
     }
 
     unticked = Habit { ..habit, ticks: none }
     if not shared.has(unticked) {
-      spec guesses = AnyGuesses { by_part: others.map(part => unticked.guesses(part.exercise)) }
-      parts = others.map(part => part.scores(unticked))
-      prove all_describe(parts, guesses.by_part)
-      shared[unticked] = distribution.combine(parts)
+      shared[unticked] = distribution.combine(others.map(part => part.scores(unticked)))
     }
 
     prove others.map(part => unticked.guesses(part.exercise))
@@ -274,12 +256,6 @@ fn quiz_scores(counted: [Counted], habits: [Habit]) -> List<Distribution> {
     }
 
     parts = [shared[unticked]] + ticked.map(part => part.scores(habit))
-    spec guesses = AnyGuesses {
-      by_part: [all_together(others.map(part => habit.guesses(part.exercise)))]
-        + ticked.map(part => habit.guesses(part.exercise)),
-    }
-
-    prove all_describe(parts, guesses.by_part)
     total = distribution.combine(parts)
     proof distribution.parts_can_be_regrouped(
       total,

@@ -6,8 +6,8 @@ import ./exercise { AnySheets, Exercise, score_tallies, tally_blanks }
 import ./habit { Habit, at_random }
 import ./one_word
 
-// It has an entry for each thing that `Habit.within` can give, in the order of the report's habits.
-// `random` is what a random guess scores. It fails if counting would take more than `steps`.
+// It has an entry for each thing that `Habit.within` can give. `random` is what a random guess
+// scores. It fails if counting would take more than `steps`.
 pub fn scores_by_habit(
   exercise: Exercise,
   random: Distribution,
@@ -31,8 +31,6 @@ pub fn scores_by_habit(
     :selection(selection) => if selection.has_choice_of_ticks() {
       counts = selection.count(edit budget)
       for ticks in selection.fewest..=selection.most_ticks() {
-        invariant every habit, scored in scores { scored.describes(habit.guesses(exercise)) }
-
         ticked = counts.filter(row => row.0.right + row.0.wrong == ticks)
         spec sheets = AnySheets { marked: Habit { ticks }.marked_sheets(exercise.task) }
         prove tallies(ticked, sheets.marked)

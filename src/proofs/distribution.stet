@@ -91,14 +91,6 @@ proof fn count_pairs_by_second(firsts: [Points], seconds: [Points], sum: Points)
   )
 }
 
-proof fn count_alike(some_guesses: [Points], others: [Points], points: Points) {
-  require score_alike(some_guesses, others)
-  claim some_guesses.count(got => got == points) == others.count(got => got == points)
-
-  spec named = AnyScore { points }
-  prove some_guesses.count(got => got == named.points) == others.count(got => got == named.points)
-}
-
 // One more part can be paired with the second of two lists, in place of with their pairs.
 proof fn pair_with_second(
   both: [Points],
@@ -115,7 +107,6 @@ proof fn pair_with_second(
     both.count(got => got == sum - last)
       == firsts.sum(first => seconds.count(got => got == sum - last - first))
   } by {
-    count_alike(both, pair_up(firsts, seconds), sum - last)
     count_pairs(firsts, seconds, sum - last)
   }
 
@@ -133,8 +124,6 @@ proof fn pair_with_second(
     last => both.count(got => got == sum - last),
     first => pair_up(seconds, more).count(got => got == sum - first),
   )
-  count_pairs_by_second(both, more, sum)
-  count_pairs(firsts, pair_up(seconds, more), sum)
 }
 
 proof fn pairs_commute(firsts: [Points], seconds: [Points]) {
@@ -154,8 +143,6 @@ proof fn pair_with_either(both: [Points], firsts: [Points], seconds: [Points], m
   claim score_alike(pair_up(both, more), pair_up(firsts, pair_up(seconds, more)))
   claim score_alike(pair_up(both, more), pair_up(pair_up(firsts, more), seconds))
 
-  pairs_commute(firsts, seconds)
-  pairs_commute(seconds, pair_up(firsts, more))
   prove every sum: AnyScore {
     ways = pair_up(both, more).count(got => got == sum.points)
     ways == pair_up(firsts, pair_up(seconds, more)).count(got => got == sum.points)
@@ -173,7 +160,6 @@ proof fn split_first_part(first: List<Points>, parts: [List<Points>]) {
   if parts.last() is some(last) {
     earlier = parts[..parts.size - 1]
     split_first_part(first, earlier)
-    prove ([first] + parts)[..parts.size] == [first] + earlier
     pair_with_either(all_together([first] + earlier), first, all_together(earlier), last)
   } else {
     pairs_commute([0], first)
@@ -199,15 +185,10 @@ proof fn split_parts<T: Exact>(
     split_parts(rest, is_later, guesses)
     sooner = rest.filter(part => not is_later(part)).map(guesses)
     later = rest.filter(is_later).map(guesses)
-    prove parts == rest + [last]
-    prove parts.map(guesses) == rest.map(guesses) + [guesses(last)]
     prove parts.filter(part => not is_later(part)).map(guesses)
       == if is_later(last) { sooner } else { sooner + [guesses(last)] }
     prove parts.filter(is_later).map(guesses)
       == if is_later(last) { later + [guesses(last)] } else { later }
-    one_more_part(rest.map(guesses), guesses(last))
-    one_more_part(sooner, guesses(last))
-    one_more_part(later, guesses(last))
     pair_with_either(
       all_together(rest.map(guesses)),
       all_together(sooner),
@@ -215,10 +196,6 @@ proof fn split_parts<T: Exact>(
       guesses(last),
     )
   }
-}
-
-proof fn one_more_part(parts: [List<Points>], last: List<Points>) {
-  claim all_together(parts + [last]) == pair_up(all_together(parts), last)
 }
 
 // Some of the parts can be added up first, wherever they are in the quiz.

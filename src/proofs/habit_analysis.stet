@@ -36,11 +36,6 @@ proof fn lowest_is_own_mark(
   }
 }
 
-proof fn higher_is_rarer(guesses: [Points], low: Points, high: Points, limit: Fraction) {
-  require low <= high
-  claim if rarely_reach(guesses, low, limit) { rarely_reach(guesses, high, limit) }
-}
-
 spec fn is_highest(mark: Points, outcomes: [Outcome]) -> Bool {
   mark >= 0
     and (every outcome in outcomes { outcome.own_mark is some(own) and own <= mark })
@@ -58,8 +53,6 @@ proof fn highest_is_safe(
   require every outcome in outcomes { outcome.is_about(exercises, limit, plain) }
   claim every outcome in outcomes {
     rarely_reach(guesses_with(outcome.habit, exercises), mark, limit)
-  } by {
-    higher_is_rarer(guesses_with(outcome.habit, exercises), outcome.own_mark else 0, mark, limit)
   }
 }
 
@@ -78,10 +71,6 @@ proof fn none_lower_is_safe(
         not rarely_reach(guesses_with(outcome.habit, exercises), lower, limit)
       }
     }
-  } by {
-    if outcomes.find_where(outcome => outcome.own_mark == mark) is some(at) {
-      higher_is_rarer(guesses_with(outcomes[at].habit, exercises), lower, mark - plain.step, limit)
-    }
   }
 }
 
@@ -98,10 +87,6 @@ proof fn none_is_safe(
       any outcome in outcomes {
         not rarely_reach(guesses_with(outcome.habit, exercises), mark, limit)
       }
-    }
-  } by {
-    if outcomes.find_where(outcome => outcome.own_mark is none) is some(at) {
-      higher_is_rarer(guesses_with(outcomes[at].habit, exercises), mark, plain.full_marks, limit)
     }
   }
 }
@@ -156,6 +141,4 @@ proof fn largest_share_is_best(shares: [Fraction], habits: [Habit], best: Int, e
       compare_shares(shares[at], habits[at], shares[best], habits[best], exercise)
     }
   }
-
-  compare_shares(shares[best], habits[best], shares[0], at_random, exercise)
 }

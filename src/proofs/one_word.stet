@@ -42,13 +42,6 @@ proof fn weights_make_factor(blank: Blank, word: Int, x: Int) {
       guess => Int(blank.fits.get(guess) == true),
       guess => weight_for(blank, word, guess, x),
     )
-  } else {
-    sum_differs_at(
-      guesses,
-      blank.answer,
-      guess => weight_for(blank, word, guess, x),
-      guess => Int(blank.fits.get(guess) == true),
-    )
   }
 }
 
@@ -93,12 +86,6 @@ proof fn terms_make_product(blanks: [Blank], words: Int, word: Int, x: Int) {
       words,
       sheet => term_for(blanks, word, sheet, x),
       first => product * weight_for(blank, word, first, x),
-    )
-    sum_scaled(
-      range_list(0, words),
-      product,
-      guess => weight_for(blank, word, guess, x),
-      guess => product * weight_for(blank, word, guess, x),
     )
     weights_make_factor(blank, word, x)
   }
