@@ -21,6 +21,15 @@ fn check_quiz(bytes: [u8]) {
   first_row = score_table(results.scores, :exact).lines()[1]
   expect first_row.words().get(2) == "1"
   expect write(parsed, :rounded).contains("No pass mark") == (results.pass_mark is none)
+
+  // Habits leave that report as it is, and never make a lower mark look safe.
+  expect write_with_habits(parsed, :exact).starts_with(random_guessing(parsed, results, :exact))
+  habits = habit_analysis.analyze(parsed.exercises, parsed.limit.chance)
+  if habits.safe_mark is some(safe) { expect results.pass_mark is some(mark) and mark <= safe }
+  for outcome in habits.outcomes {
+    expect outcome.scores.chance_to_reach(0).exact() == "1"
+    expect outcome.scores.ways.all((score, _) => results.scores.ways.has(score))
+  }
 }
 
 test "the example quiz" {
