@@ -8,10 +8,12 @@ the lowest pass mark that guessing rarely reaches, and the most guessable exerci
     stet build
     tmp/main examples/market.quiz
     tmp/main examples/market.quiz --limit '1 in 1000' --exact
+    tmp/main examples/market.quiz --habits
 
 `--limit` overrides the quiz's own limit, and `--exact` prints fractions in place of rounded
-percentages. With no file, it reads standard input. It exits with 0 after a report, even if no pass
-mark will do, 1 for a mistake in the quiz or an exercise that's too large, 2 for a bad option or an
+percentages. `--habits` also finds a pass mark that's safe from [guessing habits](#guessing-habits).
+With no file, it reads standard input. It exits with 0 after a report, even if no pass mark will do,
+1 for a mistake in the quiz, an exercise that's too large or too many habits, 2 for a bad option or an
 unreadable file, and 3 if it couldn't print.
 
 ## Writing a quiz
@@ -93,6 +95,51 @@ word in a group:
 
 Points have up to two decimal places, and an exercise never scores below zero.
 
+## Guessing habits
+The suggested mark assumes that every sensible sheet is equally likely, but students who know nothing
+often guess by habit. If a quiz leaves room for one, its report ends by saying so, and `--habits`
+checks them all. A student keeps one habit through the whole quiz, and guesses at random wherever it
+doesn't apply.
+
+| Habit | What the student does | The quiz has it |
+|-|-|-|
+| `random` | Hands in any sensible sheet. | Always. |
+| `tick N` | Ticks any N sensible options in every selection, or the nearest number that `choose` and the hints allow. | For each number, even 0, that's possible in a selection where more than one is. |
+| `one word` | In each exercise with `reuse: yes`, picks a word afresh, writes it wherever the hints allow, and guesses the other blanks. Each different word that fits a blank is equally likely. | If any exercise has `reuse: yes`. |
+| `tick N, one word` | Both. | If it has both. |
+
+Take ten selections like this one:
+
+    selection: The apple
+      right: la manzana
+      wrong: la pera | la uva | la fresa
+
+The suggested mark is 3 of 10, but one tick each reaches that almost half of the time. `--habits` adds
+this to the report, with a line like the last for each exercise:
+
+    Habit   Average  Reaches 3  Own mark
+    random     0.67      2.49%         3
+    tick 1     2.50     47.44%         6
+    tick 2     0.00      0.00%         1
+    tick 3     0.00      0.00%         1
+    tick 4     0.00      0.00%         1
+
+    Safe pass mark: 6 of 10
+    The best chance of that or more is 1.97% (tick 1).
+
+    Exercise 1: tick 1 raises its share from 6.67% to 25.00%.
+
+*Reaches* is the chance of the suggested mark or more, or of full marks if none was suggested. *Own
+mark* is the lowest that meets your limit for that habit, or `none`. The safe pass mark is the lowest
+that meets it for every habit, and you're told if none does. Of habits that tie for the best chance,
+the first is named. The last lines show which exercises to rewrite. Each names what raises that
+exercise's share most: `one word`, or the number of ticks really made there, the fewest on a tie.
+
+The mark is only safe from these habits. **A student who knows some answers, or changes habit between
+exercises, may do better still.**
+
+With `--habits`, a quiz with more than 100 habits is refused. A narrower `choose` leaves fewer.
+
 ## How large an exercise can be
 Most quizzes take a fraction of a second. So do 300 matches with no hints, 40 blanks with gender and
 plural hints, and a sentence of 100 different words with no hints. But some kinds of exercise take two
@@ -117,7 +164,12 @@ The steps go by the hints as well as the length, so these sizes are only a guide
 | Matches with no hints | 1,000 blanks |
 | A selection, with half of its options right | 4,000 options |
 
-The limit is for each exercise, so a quiz with many large ones takes longer.
+With `--habits`, an exercise may take as many steps again for its habits. Ticks never go over that, but
+`one word` does at about 600 blanks with hints, if each has a different answer. With no hints, or just a
+few words, it allows thousands.
+
+The limit is for each exercise, so a quiz with many large ones takes longer. `--habits` adds up the
+selections again for each habit, so 100 selections of 99 options take over a minute, and not 3 seconds.
 
 ## What's proved, and what isn't
 The proofs start from a quiz that has been read, with its words numbered and its hints worked out, and
@@ -142,21 +194,36 @@ Proved:
 - The ranking has each exercise once, with its own scores, share and chance of full marks. None has a
   larger share than the one above it, or the same share and a better chance of full marks.
 
+Proved with `--habits`:
+- The table has each of the quiz's habits, and no other.
+- A habit hands in only sensible sheets. `tick N` hands in just those with the nearest possible number
+  of ticks, and `one word` gives the same weight to each word that fits a blank.
+- Each habit's chances of the quiz's scores are exact, and total one. Its own mark is the lowest step
+  that meets the limit, and is `none` only if even full marks don't.
+- No habit reaches the safe pass mark more often than the limit, and some habit reaches each lower step
+  more often. If no mark is called safe, then none up to full marks is.
+- The habit that's named has the best chance, and is the first in the table that does.
+- An exercise is listed just if some habit raises its share, with a habit that raises it most, and that
+  habit's exact share.
+- The numbers in the rest of the report are the same as without the option.
+
 Only tested:
 - Reading the quiz and the limit: which spellings are the same word, which words a hint or a group
   stands for, whether reuse is permitted, what a `score` or `choose` line says, and pointing out
   mistakes.
 - Writing the report: the table's rows and running totals, rounding, keeping tied exercises in the
   quiz's order, the warning, and using `--limit` in place of the quiz's limit.
-- Which exercises are too large, and that the first is named. The proofs only show that a quiz is
-  either counted exactly or refused.
+- The order of the habits, their names, that none is listed twice, naming the fewest ticks on a tie,
+  which mark the *Reaches* column is for, and the line that says to check with `--habits`.
+- Which exercises are too large, that the first is named, and the limit of 100 habits. The proofs only
+  show that a quiz is either counted exactly or refused.
 - That the command finishes without a crash. The proofs are about the runs that do, and say nothing of
   time or memory.
 
-For those, the tests draw hundreds of small quizzes as text, with groups, hints and scoring rules, mark
-every sheet in a separate, plain way, and compare each line of the report. They also add mistakes to
-drawn exercises, leave out each line break, try every invisible character, damage the example quiz,
-and run large quizzes whose answers are known. They run each slow kind of exercise past the limit, at
-more sizes in slow/too_large.sh. Memory was measured by hand.
+For those, the tests draw hundreds of small quizzes as text, with groups, hints and scoring rules,
+mark every sheet in a separate, plain way, and compare each line of the report, with and without
+`--habits`. They also add mistakes to drawn exercises, leave out each line break, try every invisible
+character, damage the example quiz, and run large quizzes whose answers are known. They run each slow
+kind of exercise past the limit, at more sizes in slow/too_large.sh. Memory was measured by hand.
 
 Checked on every run: no count of guesses comes out negative.
