@@ -169,7 +169,7 @@ With `--habits`, an exercise may take as many steps again for its habits. Ticks 
 few words, it allows thousands.
 
 The limit is for each exercise, so a quiz with many large ones takes longer. `--habits` adds up the
-selections again for each habit, so 100 selections of 99 options take over a minute, and not 3 seconds.
+selections again for each habit, so 100 selections of 99 options can take 100 seconds, and not 3.
 
 ## What's proved, and what isn't
 The proofs start from a quiz that has been read, with its words numbered and its hints worked out, and
