@@ -1,7 +1,10 @@
 # Notes
 
 ## Open questions about the spec
-None.
+- Should `- 1 = el | la - 2 = la` be a mistake? It used to get a report, as one blank with a long
+  prompt, and the ticket for several answers says that such a quiz keeps its report. But it now also
+  makes sense as two blanks, and counting it as one would break rule 7. So it's pointed out, like any
+  other two lines that were typed as one.
 
 ## Rules that must always hold
 1. A word bank answer is never reused, unless the exercise permits it.
@@ -18,12 +21,16 @@ None.
     is safe, I'm told so, and only then.
 11. A habit hands in only sensible sheets, and its exact chances total one.
 12. Habits change no number in the plain report, and never get a quiz refused without `--habits`.
+13. A blank earns the same whichever of its answers it holds.
 
 ## Other rules
 - Each distinct answer sheet is equally likely. So a bank of `el | el | la` gives one blank two
   guesses, and not three.
 - A guesser leaves no blank empty, even when wrong answers cost points.
-- A blank has one right answer, and a sentence one right order.
+- A sentence has one right order.
+- An answer that a blank lists twice counts once. A group's name isn't an answer.
+- Without reuse, the bank has to be able to get every blank right at once, each by any of its answers.
+  The first blank that makes this impossible is a mistake.
 - An `after` hint lets its word go last. So with `only after la: casa`, `la casa es roja` has 12
   guesses, 6 of which end in `la`.
 - A capital or a full stop is a hint only if the tutor writes that hint.
@@ -39,7 +46,7 @@ None.
   at the end of a line. That includes `wrong: a | choose: 1` and `wrong: a | # easy`. In a title, `#`
   is just text.
 - A `#` after a bar starts an option, and not a comment, if no space follows it or another bar does.
-- A blank's answer is what follows its last `=`.
+- A blank's answers are what follows its last `=`, so a bar before that is part of the prompt.
 - A hint that rules out a right answer is a mistake, so full marks can always be guessed.
 - An unknown key, a setting given twice, an option listed twice in a selection, and an exercise
   that's worth nothing are mistakes too. Only one mistake is reported.
