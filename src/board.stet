@@ -9,8 +9,10 @@ part proofs/board
 pub type Copies = Int where it >= 1
 
 // Words are numbered, and identical words share a number. `fits` says, for each word, whether it's
-// a sensible guess here. The right answer always is.
-pub data Blank { answer: Size, fits: List<Bool> } where answer < fits.size, fits[answer]
+// a sensible guess here. The right answers always are, and each is listed once.
+pub data Blank { answers: List<Int>, fits: List<Bool> }
+  where not answers.is_empty(),
+    answers.all(word => fits.get(word) == true and answers.count(other => other == word) == 1)
 
 pub data Board {
   copies: List<Copies>,  // How often each word is in the bank.
@@ -42,7 +44,7 @@ pub spec fn right_answers(blanks: [Blank], sheet: [Int]) -> Int {
   claim 0 <= result <= blanks.size
 
   if blanks.is_empty() or sheet.is_empty() { return 0 }
-  Int(sheet[0] == blanks[0].answer) + right_answers(blanks[1..], sheet[1..])
+  Int(blanks[0].answers.has(sheet[0])) + right_answers(blanks[1..], sheet[1..])
 }
 
 // For each sensible sheet, how many of its answers are right.
@@ -67,7 +69,8 @@ pub fn Board.count_with_reuse(self, edit budget: Budget) -> List<Nat> {
     }
 
     budget.spend(counts.footprint())
-    counts = counts.times_linear(blank.fits.count(fits => fits) - 1, 1)
+    right = blank.answers.size
+    counts = counts.times_linear(blank.fits.count(fits => fits) - right, right)
   }
 
   proof product_enumerates(self, counts)

@@ -3,7 +3,7 @@ import big { Nat }
 import ./board { Blank, Board, Copies }
 
 pub type Word = Int where 0 <= it <= 5
-pub data DrawnBlank { answer: Word, ruled_out: List<Word> }
+pub data DrawnBlank { answer: Word, other_answers: List<Word>, ruled_out: List<Word> }
 pub data DrawnBoard { blanks: List<DrawnBlank>, spares: List<Word> }
 
 // The bank has each of six words once, and more copies for repeated answers and for the spares.
@@ -14,9 +14,10 @@ pub fn DrawnBoard.board(self) -> Board {
     word => max(drawn.count(blank => blank.answer == word), 1)
       + @spares.first_items(2).count(spare => spare == word),
   )
-  blanks = drawn.map(blank => Blank {
-    answer: blank.answer,
-    fits: List.filled_by(6, word => word == blank.answer or not blank.ruled_out.has(word)),
+  blanks = drawn.map(blank => {
+    answers = Set.of(([blank.answer] + blank.other_answers).map(word => Int(word))).keys()
+    fits = List.filled_by(6, word => answers.has(word) or not blank.ruled_out.has(word))
+    Blank { answers, fits }
   })
 
   Board { copies, blanks }
@@ -44,7 +45,7 @@ pub fn count_by_right_answers(board: Board, sheets: [List<Int>]) -> List<Nat> {
   for sheet in sheets {
     var right = 0
     for at, word in sheet {
-      if word == board.blanks[at].answer { right += 1 }
+      if board.blanks[at].answers.has(word) { right += 1 }
     }
 
     counts[right] += 1

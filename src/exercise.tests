@@ -2,7 +2,7 @@ import ./board { Blank }
 
 const two_by_two = Board {
   copies: [1, 1],
-  blanks: [Blank { answer: 0, fits: [true, true] }, Blank { answer: 1, fits: [true, true] }],
+  blanks: [Blank { answers: [0], fits: [true, true] }, Blank { answers: [1], fits: [true, true] }],
 }
 
 fn scored(task: Task, credit: Credit) -> Text {

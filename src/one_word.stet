@@ -92,9 +92,9 @@ fn count_for_word(blanks: [Blank], choices: [Int], word: Size, edit budget: Budg
     budget.spend(guessed.footprint() + guessed.coefficients.size * steps_for_coefficient)
     if blank.fits[word] {
       guessed.scale(choices[at])
-      if word == blank.answer { right += 1 }
+      if blank.answers.has(word) { right += 1 }
     } else {
-      guessed = guessed.times_linear(choices[at] - 1, 1)
+      guessed = guessed.times_linear(choices[at] - blank.answers.size, blank.answers.size)
     }
   }
 

@@ -21,8 +21,8 @@ test "each word is as likely as the next, however many sheets or copies it has" 
   board = Board {
     copies: [1, 5, 1, 1],
     blanks: [
-      Blank { answer: 0, fits: [true, false, false, false] },
-      Blank { answer: 0, fits: [true, true, true, false] },
+      Blank { answers: [0], fits: [true, false, false, false] },
+      Blank { answers: [0], fits: [true, true, true, false] },
     ],
   }
 

@@ -24,7 +24,7 @@ pub fn read(section: Section) -> Exercise {
   for prompt in prompts {
     answer = vocabulary.number(prompt.line, prompt.answer)
     if not permits_reuse
-        and blanks.count(blank => blank.answer == answer) == vocabulary.copies[answer] {
+        and blanks.count(blank => blank.answers.has(answer)) == vocabulary.copies[answer] {
       fail prompt.line.mistake(
         "`{prompt.answer}` is used up. Add a copy to `words`, or write `reuse: yes`"
       )
@@ -32,7 +32,7 @@ pub fn read(section: Section) -> Exercise {
 
     var fits = vocabulary.all_fit()
     for hint in prompt.hints { vocabulary.rule_out(hint, [answer], edit fits) }
-    blanks.push(Blank { answer, fits })
+    blanks.push(Blank { answers: [answer], fits })
   }
 
   board = Board { copies: vocabulary.copies, blanks }

@@ -38,7 +38,7 @@ pub fn read(section: Section) -> Exercise {
   }
 
   blanks =
-    List.filled_by(answers.size, place => Blank { answer: answers[place], fits: fits[place] })
+    List.filled_by(answers.size, place => Blank { answers: [answers[place]], fits: fits[place] })
   Exercise {
     title: section.heading.value,
     line: section.heading.number,

@@ -36,10 +36,10 @@ type Group {
   last_rook: Int = -1,         // The last turn that can put a rook on one of its several words.
 }
 
-// A place for a rook: a blank's right answer, or a word that it cancels.
+// A place for a rook: one of a blank's right answers, or a word that it cancels.
 type Square { word: Int, group: Int, is_right: Bool }
 
-// A blank, in terms of groups.
+// A blank, in terms of groups. `answer_group` is the first that has one of its answers.
 type Turn { blank: Blank, fitting_groups: List<Int>, answer_group: Int, squares: List<Square> }
 
 type Plan {
@@ -413,7 +413,7 @@ fn Turn.new(blank: Blank, groups: [Group]) -> Turn {
     for done, word in group.words {
       invariant squares == earlier_squares + squares_for(blank, at, group.words[..done])
 
-      is_right = word == blank.answer
+      is_right = blank.answers.has(word)
       if is_right or not blank.fits[word] { squares.push(Square { word, group: at, is_right }) }
     }
 

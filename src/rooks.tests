@@ -7,7 +7,7 @@ fn board_of(blanks: Int, words: Int, fits: fn(Int, Int) -> Bool) -> Board {
   Board {
     copies: List.filled(words, 1),
     blanks: List.filled_by(blanks, answer => Blank {
-      answer,
+      answers: [answer],
       fits: List.filled_by(words, word => word == answer or fits(answer, word)),
     }),
   }
@@ -40,10 +40,18 @@ test "two genders make two smaller matches" {
 }
 
 test "copies of a word are one choice, and either is right" {
-  first = Blank { answer: 0, fits: [true, true] }
-  second = Blank { answer: 1, fits: [true, true] }
+  first = Blank { answers: [0], fits: [true, true] }
+  second = Blank { answers: [1], fits: [true, true] }
   expect counted(Board { copies: [2, 1], blanks: [first] }) == "1 1"
   expect counted(Board { copies: [2, 1], blanks: [first, first, second] }) == "0 2 0 1"
+}
+
+test "a blank is right with any of its answers, even one that another blank needs" {
+  either = Blank { answers: [0, 1], fits: [true, true, true] }
+  second = Blank { answers: [1], fits: [true, true, true] }
+  expect counted(Board { copies: [1, 1, 1], blanks: [either] }) == "1 2"
+  expect counted(Board { copies: [1, 1, 1], blanks: [either, second] }) == "1 4 1"
+  expect counted(Board { copies: [1, 2, 1], blanks: [either, second] }) == "1 4 2"
 }
 
 fn stays_within_the_bank(board: Board, sheet: [Int]) -> Bool {
@@ -92,19 +100,37 @@ fn crowded_board(seed: u64) -> Board {
     var fits = List.filled_by(words, word => not shows_gender or word % 2 == answer % 2)
     for _ in 0..rng.below(3) { fits[rng.below(words)] = false }
     fits[answer] = true
-    board.blanks.push(Blank { answer, fits })
+    board.blanks.push(Blank { answers: [answer], fits })
   }
 
   for _ in 0..rng.below(3) { board.clashes.add((rng.below(words), rng.below(words))) }
   board
 }
 
-test "crowded boards match writing out every sheet, however the hints are handled" {
-  board = crowded_board(u64(each(0..40)))
+fn check_every_sheet(board: Board) {
   sheets = fitting_sheets(board)
     .filter(sheet => stays_within_the_bank(board, sheet) and not has_clash(board, sheet))
   expected = count_by_right_answers(board, sheets)
   for most_canceled in 0..8 { expect counts(board, most_canceled) == expected }
+}
+
+test "crowded boards match writing out every sheet, however the hints are handled" {
+  check_every_sheet(crowded_board(u64(each(0..40))))
+}
+
+test "so do crowded boards whose blanks have several answers" {
+  seed = u64(each(0..40))
+  var board = crowded_board(seed), rng = random.new(seed + 100)
+  for edit blank in board.blanks {
+    var answers = copy blank.answers
+    for word, fits in blank.fits {
+      if fits and rng.below(3) == 0 { answers.push_unique(word) }
+    }
+
+    blank = Blank { answers, fits: blank.fits }
+  }
+
+  check_every_sheet(board)
 }
 
 // The time goes up about twofold with each group, so this is what keeps an ordinary bank quick.
@@ -113,18 +139,20 @@ test "ruling out a few more words doesn't split the groups that genders and plur
   words = rng.between(16, 40)
   var board = board_of(words, words, (_, _) => true)
   for edit blank in board.blanks {
+    answer = blank.answers[0]
+
     // The first eight blanks show just a gender or just a number, two blanks for each.
-    is_plain = blank.answer < 8
-    shows_gender = if is_plain { blank.answer < 4 } else { rng.below(2) == 0 }
+    is_plain = answer < 8
+    shows_gender = if is_plain { answer < 4 } else { rng.below(2) == 0 }
     shows_number = if is_plain { not shows_gender } else { rng.below(2) == 0 }
     var fits = List.filled_by(
       words,
-      word => (not shows_gender or word % 2 == blank.answer % 2)
-        and (not shows_number or word / 2 % 2 == blank.answer / 2 % 2),
+      word => (not shows_gender or word % 2 == answer % 2)
+        and (not shows_number or word / 2 % 2 == answer / 2 % 2),
     )
     for _ in 0..if is_plain { 0 } else { rng.below(4) } { fits[rng.below(words)] = false }
-    fits[blank.answer] = true
-    blank = Blank { answer: blank.answer, fits }
+    fits[answer] = true
+    blank = Blank { answers: [answer], fits }
   }
 
   var budget = Budget(line: 1)

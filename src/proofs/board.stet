@@ -2,10 +2,11 @@
 part of board
 
 import ./filling { Bank, Row, fill, worth }
+import ./sums
 
 // What writing this word in the blank multiplies a sheet's term by.
 pub spec fn Blank.weight(self, word: Int, x: Int) -> Int {
-  if word == @answer { x } else { Int(@fits.get(word) == true) }
+  if @answers.has(word) { x } else { Int(@fits.get(word) == true) }
 }
 
 spec fn term_of(blanks: [Blank], sheet: [Int], x: Int) -> Int {
@@ -13,20 +14,25 @@ spec fn term_of(blanks: [Blank], sheet: [Int], x: Int) -> Int {
 }
 
 // With reuse, each blank has a factor of its own.
+pub spec fn Blank.factor(self, x: Int) -> Int {
+  @fits.count(fits => fits) - @answers.size + @answers.size * x
+}
+
 spec fn product_of(blanks: [Blank], x: Int) -> Int {
   blank = blanks.first() else return 1
-  (blank.fits.count(fits => fits) - 1 + x) * product_of(blanks[1..], x)
+  blank.factor(x) * product_of(blanks[1..], x)
 }
 
 proof fn sum_weights(blank: Blank, x: Int) {
-  claim range_list(0, blank.fits.size).sum(word => blank.weight(word, x))
-    == blank.fits.count(fits => fits) - 1 + x
+  claim range_list(0, blank.fits.size).sum(word => blank.weight(word, x)) == blank.factor(x)
 
-  sum_differs_at(
+  sums.sum_over_some(blank.answers, blank.fits.size, _ => 1, word => Int(blank.answers.has(word)))
+  sums.sum_plus_scaled(
     range_list(0, blank.fits.size),
-    blank.answer,
-    word => blank.weight(word, x),
     word => Int(blank.fits.get(word) == true),
+    x - 1,
+    word => Int(blank.answers.has(word)),
+    word => blank.weight(word, x),
   )
 }
 

@@ -5,8 +5,8 @@ import ./sums
 
 spec fn factor_for(blank: Blank, word: Int, x: Int) -> Int {
   choices = blank.fits.count(fits => fits)
-  if word == blank.answer { return choices * x }
-  if blank.fits.get(word) == true { choices } else { choices - 1 + x }
+  if blank.answers.has(word) { return choices * x }
+  if blank.fits.get(word) == true { choices } else { blank.factor(x) }
 }
 
 spec fn product_for(blanks: [Blank], word: Int, x: Int) -> Int {
@@ -22,7 +22,7 @@ spec fn if_picked(blanks: [Blank], word: Int, x: Int) -> Int {
 spec fn weight_for(blank: Blank, word: Int, guess: Int, x: Int) -> Int {
   if blank.fits.get(guess) != true { return 0 }
   written = if blank.fits.get(word) == true { word } else { guess }
-  if written == blank.answer { x } else { 1 }
+  if blank.answers.has(written) { x } else { 1 }
 }
 
 spec fn term_for(blanks: [Blank], word: Int, sheet: [Int], x: Int) -> Int {
@@ -38,7 +38,7 @@ proof fn weights_make_factor(blank: Blank, word: Int, x: Int) {
   if blank.fits.get(word) == true {
     sum_scaled(
       guesses,
-      if word == blank.answer { x } else { 1 },
+      if blank.answers.has(word) { x } else { 1 },
       guess => Int(blank.fits.get(guess) == true),
       guess => weight_for(blank, word, guess, x),
     )

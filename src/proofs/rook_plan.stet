@@ -183,11 +183,11 @@ spec fn squares_on(squares: [Square], at: Int, word: Int, is_right: Bool) -> Int
   )
 }
 
-// A word of a fitting group has a square if it's the answer or has to be canceled, and only then.
+// A word of a fitting group has a square if it's an answer or has to be canceled, and only then.
 spec fn covers(blank: Blank, fitting_groups: [Int], squares: [Square], at: Int, word: Int) -> Bool {
   fits = blank.fits.get(word) == true
   if not fitting_groups.has(at) { return not fits }
-  squares_on(squares, at, word, true) == Int(word == blank.answer)
+  squares_on(squares, at, word, true) == Int(blank.answers.has(word))
     and squares_on(squares, at, word, false) == Int(not fits)
 }
 
@@ -213,8 +213,8 @@ spec fn Turn.is_sound(self, groups: [Group]) -> Bool {
 
 spec fn squares_for(blank: Blank, at: Int, words: [Int]) -> List<Square> {
   words
-    .filter(word => word == blank.answer or blank.fits.get(word) != true)
-    .map(word => Square { word, group: at, is_right: word == blank.answer })
+    .filter(word => blank.answers.has(word) or blank.fits.get(word) != true)
+    .map(word => Square { word, group: at, is_right: blank.answers.has(word) })
 }
 
 proof fn count_squares_for(
@@ -227,7 +227,7 @@ proof fn count_squares_for(
 ) {
   claim squares_on(squares_for(blank, at, words), group, word, is_right)
     == if group == at
-        and is_right == (word == blank.answer)
+        and is_right == (blank.answers.has(word))
         and (is_right or blank.fits.get(word) != true) {
           words.count(other => other == word)
         } else {
