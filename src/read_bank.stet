@@ -1,12 +1,13 @@
 // Reads a matching exercise or a word bank. They differ only in name.
+import ./answer_key { AnswerKey }
 import ./board { Blank, Board }
 import ./exercise { Exercise }
 import ./outline { Line, Section, check_keys, setting }
 import ./score_line
 import ./vocabulary { Vocabulary }
 
-// A blank's line, with the hints below it.
-type Prompt { line: Line, answer: Text, hints: List<Line> = [] }
+// A blank's line, with the hints below it. `answers` has no repeats.
+type Prompt { line: Line, answers: List<Text>, hints: List<Line> = [] }
 
 pub fn read(section: Section) -> Exercise {
   check_keys(section.lines, ["-", "only", "not", "words", "group NAME", "reuse", "score"])
@@ -15,24 +16,25 @@ pub fn read(section: Section) -> Exercise {
   offered = if setting(section.lines, "words") is some(line) {
     line.items()
   } else {
-    prompts.map(prompt => prompt.answer)
+    prompts.map(prompt => prompt.answers[0])
   }
 
   vocabulary = Vocabulary(offered, section.lines)
 
-  var blanks = List<Blank>()
+  var blanks = List<Blank>(), key = AnswerKey(vocabulary.copies)
   for prompt in prompts {
-    answer = vocabulary.number(prompt.line, prompt.answer)
-    if not permits_reuse
-        and blanks.count(blank => blank.answers.has(answer)) == vocabulary.copies[answer] {
+    answers = prompt.answers.map(answer => vocabulary.number(prompt.line, answer))
+    if not permits_reuse and not key.add(answers) {
+      listed = prompt.answers.map(answer => "`{answer}`").join(" and ")
+      verb = if answers.size == 1 { "is" } else { "are" }
       fail prompt.line.mistake(
-        "`{prompt.answer}` is used up. Add a copy to `words`, or write `reuse: yes`"
+        "{listed} {verb} used up. Add a copy to `words`, or write `reuse: yes`"
       )
     }
 
     var fits = vocabulary.all_fit()
-    for hint in prompt.hints { vocabulary.rule_out(hint, [answer], edit fits) }
-    blanks.push(Blank { answers: [answer], fits })
+    for hint in prompt.hints { vocabulary.rule_out(hint, answers, edit fits) }
+    blanks.push(Blank { answers, fits })
   }
 
   board = Board { copies: vocabulary.copies, blanks }
@@ -48,7 +50,7 @@ fn read_prompts(section: Section) -> List<Prompt> {
   var prompts = List<Prompt>()
   for line in section.lines {
     if line.key == "-" {
-      prompts.push(Prompt { line, answer: read_answer(line) })
+      prompts.push(Prompt { line, answers: read_answers(line) })
     } else if line.key is "only" | "not" {
       if prompts.is_empty() {
         fail line.mistake("a hint goes below the blank that it's about")
@@ -65,12 +67,11 @@ fn read_prompts(section: Section) -> List<Prompt> {
   prompts
 }
 
-fn read_answer(line: Line) -> Text {
+fn read_answers(line: Line) -> List<Text> {
   (_, after_equals) = line.value.cut_last('=')
-  answer = (after_equals else "").trim()
-  if answer.is_empty() { fail line.mistake("expected `- prompt = answer`") }
-  if answer.has('|') { fail line.mistake("a blank can have only one right answer") }
-  answer
+  listed = (after_equals else "").trim()
+  if listed.is_empty() { fail line.mistake("expected `- prompt = answer`") }
+  Set.of(Line { ..line, value: listed }.items()).keys()
 }
 
 fn read_reuse(lines: [Line]) -> Bool {
