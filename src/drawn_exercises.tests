@@ -84,10 +84,10 @@ fn Rule.score(self, right: Int, wrong: Int, missed: Int = 0) -> Int {
 
 fn Rule.amounts(self) -> List<Int> { @bands.map(band => band.1) + [@reward, @penalty] }
 
-fn Rule.mark_blanks(self, sheet: [Text], answers: [Text]) -> Int {
+fn Rule.mark_blanks(self, sheet: [Text], answers: [List<Text>]) -> Int {
   var right = 0
   for at, word in sheet {
-    if word == answers[at] { right += 1 }
+    if answers[at].has(word) { right += 1 }
   }
 
   @score(right, answers.size - right)
@@ -168,27 +168,38 @@ fn around(edit rng: Rng, body: [Text], blocks: [List<Text>]) -> List<Text> {
   lines
 }
 
+// A blank's word in the answer key, and often some others from the bank, which may repeat it.
+fn draw_answers(edit rng: Rng, word: Text, bank: [Text], may_shuffle: Bool) -> List<Text> {
+  var answers: List<Text> = [word]
+  for _ in 0..pick(edit rng, [0, 0, 0, 1, 1, 3]) { answers.push(pick(edit rng, bank)) }
+  if may_shuffle { rng.shuffle(edit answers) }
+  answers
+}
+
 fn draw_bank(edit rng: Rng, words: [Text]) -> Drawn {
   tiles = draw_tiles(edit rng, words)
   permits_reuse = rng.below(3) == 0
   lists_words = rng.below(3) > 0
-  answers = if permits_reuse {
+  key = if permits_reuse {
     List.filled_by(rng.between(1, 3), _ => pick(edit rng, tiles))
   } else {
     rng.sample(tiles, rng.between(1, min(tiles.size, if lists_words { 4 } else { 5 })))
   }
 
-  bank = if lists_words { tiles } else { answers }
+  bank = if lists_words { tiles } else { key }
+  answers = key.map(word => draw_answers(edit rng, word, bank, may_shuffle: lists_words))
   names = draw_names(edit rng, bank)
   var sheets = lay_out(bank, answers.size, permits_reuse), body = List<Text>()
   var bad_hints = List<Text>()
-  for at, answer in answers {
+  for at, accepted in answers {
     bad_hints.clear()  // Only the last blank's hints can go last.
-    body.push("- {pick(edit rng, ["Es ___.", "note: 1 + 1 = ___", "a | b"])} = {answer}")
+    body.push(
+      "- {pick(edit rng, ["Es ___.", "note: 1 + 1 = ___", "a | b"])} = {accepted.join(" | ")}"
+    )
     for _ in 0..rng.below(4) {
       hint = names.draw_hint(edit rng)
       line = "{hint.verb}: {hint.list}"
-      if hint.allows([answer]) {
+      if hint.allows(accepted) {
         body.push(line)
         sheets.retain(sheet => hint.allows([sheet[at]]))
       } else {
@@ -210,7 +221,7 @@ fn draw_bank(edit rng: Rng, words: [Text]) -> Drawn {
     heading: pick(edit rng, ["matching", "word bank"]),
     lines: around(edit rng, body, blocks),
     scores: sheets.map(sheet => rule.mark_blanks(sheet, answers)),
-    full_marks: rule.mark_blanks(answers, answers),
+    full_marks: rule.mark_blanks(key, answers),
     amounts: rule.amounts(),
     permits_reuse,
     by_word: if permits_reuse {
@@ -265,11 +276,12 @@ fn draw_ordering(edit rng: Rng, words: [Text]) -> Drawn {
   rule = draw_rule(edit rng, usual_penalty: 0)
   needs_bars = pieces.any(piece => piece.has(' ')) or rng.below(2) == 0
   sentence: List<Text> = ["sentence: {pieces.join(if needs_bars { " | " } else { " " })}"]
+  answers: List<List<Text>> = pieces.map(piece => [piece])
   Drawn {
     heading: "ordering",
     lines: around(edit rng, hints, [sentence, names.group_lines, rule.lines]),
-    scores: sheets.map(sheet => rule.mark_blanks(sheet, pieces)),
-    full_marks: rule.mark_blanks(pieces, pieces),
+    scores: sheets.map(sheet => rule.mark_blanks(sheet, answers)),
+    full_marks: rule.mark_blanks(pieces, answers),
     amounts: rule.amounts(),
     bad_hints,
   }

@@ -577,3 +577,180 @@ test "too many habits are refused after any mistake, and only with --habits" wit
     expect plain.exit_code == 0 and plain.stdout.ends_with("Check with --habits.\n")
   })
 }
+
+// ---- With several answers in a blank
+
+test "a second answer doubles a blank's chance" with scenarios {
+  text = """
+    word bank: Adjectives
+      words: grande | enorme | roja | azul | frío
+      - El elefante es ___. = grande | enorme
+      - La sangre es ___. = roja
+    """
+  expected = """
+    Sensible guesses: 20
+    Average score by guessing: 0.60 of 2
+
+    Score  Chance  This or more
+        0  50.00%       100.00%  ##############################
+        1  40.00%        50.00%  ########################
+        2  10.00%        10.00%  ######
+
+    No pass mark meets your limit of 5%.
+    The chance of guessing even 2 of 2 is 10.00%.
+
+    Most guessable first   Share    Average  Full marks  Guesses
+    1. Adjectives         30.00%  0.60 of 2      10.00%       20
+
+    """
+  expect_report("", text, expected)
+}
+
+test "answers may have commas and slashes, and go with hints and bands" with scenarios {
+  text = """
+    limit: 20%
+
+    matching: What would you say?
+      words: hola | buenas | hola, qué tal | adiós | chao | gracias | él/ella
+      group partings: adiós | chao
+      - You arrive = hola | buenas | hola, qué tal
+        not: partings
+      - You leave = chao|adiós
+      - he | she = él/ella
+      score: 3 if all right, 1 if at most 1 mistake
+    """
+  expected = """
+    Sensible guesses: 150
+    Average score by guessing: 53/150 of 3
+
+    Score   Chance  This or more
+        0  109/150             1  ##############################
+        1     7/30        41/150  ##########
+        3     1/25          1/25  ##
+
+    Suggested pass mark: 2 of 3
+    The chance of guessing that or more is 1/25, and your limit is 20%.
+
+    Most guessable first     Share      Average  Full marks  Guesses
+    1. What would you say?  53/450  53/150 of 3        1/25      150
+
+    """
+  expect_report("--exact", text, expected)
+}
+
+test "several answers in a bank with reuse" with scenarios {
+  text = """
+    word bank: Articles
+      words: el | la | un | una
+      reuse: yes
+      score: 1 per right, 0.5 off per wrong
+      - Veo ___ gato. = el | un
+      - Veo ___ casa. = la | una
+      - Madrid es ___ capital de España. = la
+        not: el
+
+    ordering: A sentence
+      sentence: Ana come pan
+    """
+  expected = """
+    Sensible guesses: 288
+    Average score by guessing: 1.75 of 6
+
+    Score  Chance  This or more
+        0  19.44%       100.00%  ####################
+        1  29.17%        80.56%  ##############################
+      1.5  11.11%        51.39%  ###########
+      2.5  16.67%        40.28%  #################
+        3  12.50%        23.61%  #############
+        4   4.17%        11.11%  ####
+      4.5   5.56%         6.94%  ######
+        6   1.39%         1.39%  #
+
+    Suggested pass mark: 5 of 6
+    The chance of guessing that or more is 1.39%, and your limit is 5%.
+
+    Most guessable first   Share    Average  Full marks  Guesses
+    2. A sentence         33.33%  1.00 of 3      16.67%        6
+    1. Articles           25.00%  0.75 of 3       8.33%       48
+
+    A student with a habit may do better. Check with --habits.
+
+    """
+  expect_report("", text, expected)
+}
+
+test "one word is right in each blank that accepts it" with scenarios {
+  text = """
+    limit: 30%
+
+    word bank: Prepositions
+      reuse: yes
+      - Voy ___ Madrid. = a | para
+      - Es un regalo ___ ti. = para
+      - Salimos ___ casa. = de | para | a
+      - Vivo ___ Lima. = en
+        not: a
+    """
+  expected = """
+    Sensible guesses: 192
+    Average score by guessing: 11/6 of 4
+
+    Score  Chance  This or more
+        0    1/16             1  #####
+        1   29/96         15/16  ######################
+        2   13/32         61/96  ##############################
+        3   19/96         11/48  ###############
+        4    1/32          1/32  ##
+
+    Suggested pass mark: 3 of 4
+    The chance of guessing that or more is 11/48, and your limit is 30%.
+
+    Most guessable first  Share    Average  Full marks  Guesses
+    1. Prepositions       11/24  11/6 of 4        1/32      192
+
+    Habit     Average  Reaches 3  Own mark
+    random       11/6      11/48         3
+    one word     11/6        1/3         4
+
+    Safe pass mark: 4 of 4
+    The best chance of that or more is 1/32 (random).
+
+    """
+  expect_report("--habits --exact", text, expected)
+}
+
+fn expect_mistake(text: Str, message: Str) {
+  with_tool(() => {
+    expect run_command("", input: text)
+      == CommandResult { exit_code: 1, stderr: "guessing: {message}\n" }
+  })
+}
+
+test "a second answer doesn't join the bank" with scenarios {
+  text = """
+    matching: Things
+      - the car = el coche | el auto
+      - the house = la casa
+    """
+  expect_mistake(text, "line 2: `el auto` isn't one of this exercise's words")
+}
+
+test "a hint can't rule out a second answer" with scenarios {
+  text = """
+    word bank: Adjectives
+      words: rojo | grande | roja
+      group masculine: rojo
+      - El coche es ___. = rojo | grande
+        only: masculine
+    """
+  expect_mistake(text, "line 5: this hint rules out `grande`, which is a right answer")
+}
+
+test "an answer can't be empty" with scenarios {
+  text = """
+    word bank: Adjectives
+      words: grande | enorme | roja
+      - El elefante es ___. = grande | | enorme
+    """
+  expect_mistake(text, "line 3: there's a `|` with no word beside it")
+}
