@@ -363,7 +363,9 @@ fn note_last_turns(turns: [Turn], words: Int, edit groups: [Group]) -> List<Int>
 }
 
 // Keeps the states few. It finishes one group's answers before the next one's, and among those it
-// prefers the turn that leaves the fewest words with squares both behind and ahead.
+// prefers the turn that leaves the fewest words with squares both behind and ahead. But a turn with
+// far more answers goes before those that it shares them with. It only takes one, and they could
+// take any set of them.
 fn in_quick_order(take waiting: List<Turn>, words: Int) -> List<Turn> {
   claim is_permutation(result, old waiting)
 
@@ -383,7 +385,7 @@ fn in_quick_order(take waiting: List<Turn>, words: Int) -> List<Turn> {
           - turn.squares.count(square => ahead[square.word] == 1),
       )
     ) else panic("a turn is waiting")
-    turn = waiting.remove(best)
+    turn = waiting.remove(find_wider_turn(waiting, waiting[best].blank.answers) else best)
     for square in turn.squares {
       ahead[square.word] -= 1
       is_started[square.word] = true
@@ -393,6 +395,15 @@ fn in_quick_order(take waiting: List<Turn>, words: Int) -> List<Turn> {
   }
 
   ordered
+}
+
+// A turn that has one of these answers, and at least four times as many.
+fn find_wider_turn(turns: [Turn], answers: [Int]) -> Size? {
+  wanted = Set.of(answers)
+  turns.find_where(
+    turn => turn.blank.answers.size >= 4 * answers.size
+      and turn.blank.answers.any(word => wanted.has(word))
+  )
 }
 
 // A group fits if any of its words does, and the blank cancels the others.

@@ -133,6 +133,16 @@ test "so do crowded boards whose blanks have several answers" {
   check_every_sheet(board)
 }
 
+test "a blank that accepts every word isn't too large, wherever it is" {
+  var board = board_of(60, 60, (_, _) => true)
+  edit blank = board.blanks[each(0, 30, 59)]
+  blank = Blank { answers: List.filled_by(60, word => word), fits: blank.fits }
+
+  // If only that blank is right, the sheet deranges the other 59 words or all 60.
+  plain = counts(board_of(60, 60, (_, _) => true))
+  expect counts(board)[1] == plain[0].add(counts(board_of(59, 59, (_, _) => true))[0])
+}
+
 // The time goes up about twofold with each group, so this is what keeps an ordinary bank quick.
 test "ruling out a few more words doesn't split the groups that genders and plurals make" {
   var rng = random.new(each(0..100))
