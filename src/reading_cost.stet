@@ -10,17 +10,21 @@ pub fn check(section: Section) {
   var budget = Budget(section.heading.number)
   words = Set.of(section.lines.flat_map(line => mentioned_words(line))).size
   sizes = group_sizes(section.lines, words)
-  var blanks = 0
+
+  // A blank's line is as much work as one for each of its answers.
+  lines = section.lines.sum(line => if line.key == "-" { mentioned_words(line).size } else { 1 })
+  var answers = 0
   for line in section.lines {
     // Each word on the line is looked for among all the words.
     mentions = mentioned_words(line).size
     lookups = mentions * words / 2
     budget.spend(lookups)
 
-    // A blank says whether each word fits, and is compared with the blanks before it.
+    // A blank says whether each word fits, and is compared with the answers before it.
     if line.key is "-" | "sentence" {
-      blanks += mentions
-      budget.spend(mentions * (words + blanks) * steps_for_fit)
+      blanks = if line.key == "-" { 1 } else { mentions }
+      answers += mentions
+      budget.spend(blanks * (words + answers) * steps_for_fit)
     }
 
     // An `after` hint is read for each word that it's about, and any word may clash with that one.
@@ -30,18 +34,18 @@ pub fn check(section: Section) {
 
     // run_on.stet copies the line for each space, and all the lines if a second could start there.
     budget.spend(line.value.count(" ") * line.value.size / 64)
-    budget.spend(possible_starts(line.value) * section.lines.size * steps_to_copy_line)
+    budget.spend(possible_starts(line.value) * lines * steps_to_copy_line)
   }
 }
 
 // This is only for their number, so it takes a setting for a word, and minds no mistakes.
 fn mentioned_words(line: Line) -> List<Text> {
-  if line.key == "-" { return [(line.value.cut_last('=').1 else "").trim()] }
   if line.key == "sentence" and not line.value.has('|') {
     return line.value.words().map(word => copy word)
   }
 
-  line.value.split('|').map(item => copy item.trim())
+  list = if line.key == "-" { line.value.cut_last('=').1 else "" } else { line.value[..] }
+  list.split('|').map(item => copy item.trim())
 }
 
 // How many of the spaces come before something that looks like a setting, a blank or a comment.

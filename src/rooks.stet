@@ -312,8 +312,9 @@ fn Plan.new(board: Board, most_canceled: Int, edit budget: Budget) -> Plan {
 
   var groups = find_groups(board, most_canceled, edit budget)
 
-  // Each turn keeps a copy of its blank and a list of groups, and is weighed against the others.
-  budget.spend(board.blanks.size * (8 * board.copies.size + 32 * groups.size + board.blanks.size))
+  // Each turn keeps a copy of its blank and a list of groups, and is weighed against every answer.
+  answers = board.blanks.sum(blank => blank.answers.size)
+  budget.spend(board.blanks.size * (8 * board.copies.size + 32 * groups.size + answers))
   var turns = board.blanks.map(blank => Turn(blank, groups))
 
   // Without clashes, any order gives the same counts.
