@@ -47,6 +47,17 @@ pub spec fn right_answers(blanks: [Blank], sheet: [Int]) -> Int {
   Int(blanks[0].answers.has(sheet[0])) + right_answers(blanks[1..], sheet[1..])
 }
 
+// A blank earns the same whichever of its answers it holds, and one right answer more than it does
+// with any other word.
+pub proof fn answers_earn_alike(blanks: [Blank], sheet: [Int], at: Int, answer: Int) {
+  require sheet.size == blanks.size, 0 <= at < blanks.size, blanks[at].answers.has(answer)
+  decreases at
+  claim right_answers(blanks, sheet.with_item_at(at, answer))
+    == right_answers(blanks, sheet) + Int(not blanks[at].answers.has(sheet[at]))
+
+  if at > 0 { answers_earn_alike(blanks[1..], sheet[1..], at - 1, answer) }
+}
+
 // For each sensible sheet, how many of its answers are right.
 pub spec fn Board.marked_sheets(self, permits_reuse: Bool) -> List<Int> {
   claim every right in result { 0 <= right <= @blanks.size }

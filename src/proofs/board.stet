@@ -23,7 +23,7 @@ spec fn product_of(blanks: [Blank], x: Int) -> Int {
   blank.factor(x) * product_of(blanks[1..], x)
 }
 
-proof fn sum_weights(blank: Blank, x: Int) {
+pub proof fn sum_weights(blank: Blank, x: Int) {
   claim range_list(0, blank.fits.size).sum(word => blank.weight(word, x)) == blank.factor(x)
 
   sums.sum_over_some(blank.answers, blank.fits.size, _ => 1, word => Int(blank.answers.has(word)))

@@ -1,6 +1,7 @@
 // Adds up x to the power of each sheet's right answers, a word and then a blank at a time.
 part of one_word
 
+import ../board { sum_weights }
 import ./sums
 
 spec fn factor_for(blank: Blank, word: Int, x: Int) -> Int {
@@ -42,6 +43,9 @@ proof fn weights_make_factor(blank: Blank, word: Int, x: Int) {
       guess => Int(blank.fits.get(guess) == true),
       guess => weight_for(blank, word, guess, x),
     )
+  } else {
+    sum_same(guesses, guess => weight_for(blank, word, guess, x), guess => blank.weight(guess, x))
+    sum_weights(blank, x)
   }
 }
 
@@ -116,6 +120,13 @@ proof fn products_add_up_sheets(board: Board, x: Int) {
     guessed,
     (word, sheet) => written_over(blanks, word, sheet),
     sheet => x.power(right_answers(blanks, sheet)),
+    word => product_for(blanks, word, x),
+  )
+  prove marked_sheets(board).sum(right => x.power(right))
+    == pickable_words(board).sum(word => product_for(blanks, word, x))
+  filter_sum(
+    range_list(0, board.copies.size),
+    word => blanks.any(blank => blank.fits.get(word) == true),
     word => product_for(blanks, word, x),
   )
 }
