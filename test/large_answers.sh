@@ -39,6 +39,10 @@ same_answers 30 15 15 | expect_text '15 for 15' 'Average score by guessing: 15/2
   | expect_text '1,000 with reuse' 'The best chance of even 1000 of 1000 is 1/2 (one word).'
 
 same_answers 300 300 300 | expect_refusal '300 for 300'
+awk 'BEGIN {
+  print "word bank: Unrelated"
+  for (i = 0; i < 200; i++) printf "- prompt = w%d | w%d | w%d\n", i, (i * 7 + 1) % 200, (i * i + 3) % 200
+}' | expect_refusal 'three unrelated answers in each of 200'
 same_answers 200000 1 200000 | expect_refusal '200,000 answers'
 
 # Each of these answers could be the start of another blank, which takes time to rule out.
