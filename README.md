@@ -52,7 +52,8 @@ at the end of another line.
 | Exercise | Line | Meaning |
 |-|-|-|
 | `matching:` or `word bank:` | `- prompt = answer` | A blank. |
-| | `words: a \| a \| b` | The whole bank, with any spare words and copies. Without it, the bank has one word for each blank: its answer. |
+| | `- prompt = answer \| answer` | A blank with [several right answers](#several-right-answers). |
+| | `words: a \| a \| b` | The whole bank, with any spare words and copies. Without it, the bank has one word for each blank: its first answer. |
 | | `reuse: yes` | Any word may be used any number of times. |
 | `ordering:` | `sentence: El gato come` | The right order. It's cut at each `\|`, or at spaces if it has none, and needs at least two pieces. |
 | `selection:` | `right: a \| b` and `wrong: c \| d` | The options. Either list may end with a `\|`, which adds no option. |
@@ -62,6 +63,22 @@ A comma doesn't separate options. If neither `right` nor `wrong` has a `|`, a co
 `，` or `、`) is a mistake. For one option that has a comma, end its line with a bar, as in
 `right: Sí, claro |`. Commas aren't questioned once either list has a bar, so `right: a, b` beside
 `wrong: c | d` is one right option.
+
+### Several right answers
+In a matching or a word bank, list all the words that you accept in a blank, with bars:
+
+    word bank: Adjectives
+      words: grande | enorme | roja | azul | frío
+      - El elefante es ___. = grande | enorme
+      - La sangre es ___. = roja
+
+The blank is right if it holds any one of them, and they all earn the same. So a guess gets both of
+these blanks right 10% of the time, where it would be 5% with `grande` alone.
+
+Only a bar separates answers, so `él/ella` and `sí, claro` are each one. Every answer has to be one of
+the exercise's words, and no hint may rule one out. Without a `words` line, only each blank's first
+answer goes in the bank. Blanks may share answers, but without `reuse: yes` the bank needs enough
+words for all the blanks to be right at once.
 
 ### Hints
 `only` keeps just the words that it lists, and `not` rules them out. Every hint applies, so
@@ -146,7 +163,7 @@ plural hints, and a sentence of 100 different words with no hints. But some kind
 or three times the work for each extra word.
 
 So there's one limit: **an exercise may take 4 billion steps of arithmetic** to read, and as many to
-count. That's up to about 10 seconds and 2 GB on a recent computer. If an exercise needs more, you get
+count. That's up to about 15 seconds and 2 GB on a recent computer. If an exercise needs more, you get
 no report, just the line of its heading, and can split it into smaller ones. If several do, the first
 is named. Nothing is ever estimated or left out to fit. The steps depend only on the exercise, so the
 same quiz is counted, or refused, every time and on every computer.
@@ -161,6 +178,8 @@ The steps go by the hints as well as the length, so these sizes are only a guide
 | Many unrelated words ruled out in every blank: 9 in each | 21 blanks |
 | The same, with 3 in each, chosen at random | 30 blanks |
 | Many different words that are repeated | 13 pairs, or 10 words with three copies each |
+| Blanks that all accept the same answers, and have as many as there are blanks, without reuse | 18 blanks |
+| Three answers in every blank, chosen at random from those of the others, without reuse | 50 blanks |
 | Matches with no hints | 1,000 blanks |
 | A selection, with half of its options right | 4,000 options |
 
@@ -182,6 +201,8 @@ Proved:
   unless the exercise permits reuse. In a selection, it has an allowed number of ticks.
 - A sheet only says which word is in which blank, so swapping two copies of a word isn't a new guess,
   and either copy is right.
+- A blank counts as one right answer whichever of its answers it holds, and as wrong with any other
+  word.
 - Each sheet is counted under the score that its exercise's rule gives it, and each way to guess at
   the whole quiz under the sum of its exercises' scores. The average is the average of those.
 - The exact chances of the scores total one, for an exercise and for a quiz.
@@ -208,9 +229,9 @@ Proved with `--habits`:
 - The numbers in the rest of the report are the same as without the option.
 
 Only tested:
-- Reading the quiz and the limit: which spellings are the same word, which words a hint or a group
-  stands for, whether reuse is permitted, what a `score` or `choose` line says, and pointing out
-  mistakes.
+- Reading the quiz and the limit: which spellings are the same word, which answers a blank lists,
+  which words a hint or a group stands for, whether reuse is permitted, what a `score` or `choose` line
+  says, and pointing out mistakes, such as a bank that can't get every blank right at once.
 - Writing the report: the table's rows and running totals, rounding, keeping tied exercises in the
   quiz's order, the warning, and using `--limit` in place of the quiz's limit.
 - The order of the habits, their names, that none is listed twice, naming the fewest ticks on a tie,
@@ -220,10 +241,11 @@ Only tested:
 - That the command finishes without a crash. The proofs are about the runs that do, and say nothing of
   time or memory.
 
-For those, the tests draw hundreds of small quizzes as text, with groups, hints and scoring rules,
-mark every sheet in a separate, plain way, and compare each line of the report, with and without
-`--habits`. They also add mistakes to drawn exercises, leave out each line break, try every invisible
-character, damage the example quiz, and run large quizzes whose answers are known. They run each slow
-kind of exercise past the limit, at more sizes in slow/too_large.sh. Memory was measured by hand.
+For those, the tests draw hundreds of small quizzes as text, with groups, hints, several answers and
+scoring rules, mark every sheet in a separate, plain way, and compare each line of the report, with and
+without `--habits`. They also add mistakes to drawn exercises, leave out each line break, try every
+invisible character, damage the example quiz, and run large quizzes whose answers are known. They run
+each slow kind of exercise past the limit, most at more sizes in slow/too_large.sh. Memory was measured
+by hand.
 
 Checked on every run: no count of guesses comes out negative.
