@@ -191,9 +191,9 @@ The limit is for each exercise, so a quiz with many large ones takes longer. `--
 selections again for each habit, so 100 selections of 99 options can take 100 seconds, and not 3.
 
 ## What's proved, and what isn't
-The proofs start from a quiz that has been read, with its words numbered and its hints worked out, and
-end at the exact numbers that the report is made from. They compare those numbers with a list that has
-every possible answer sheet once (src/sheets.stet), and hold for any quiz that gets a report.
+The counting is proved, for any quiz that gets a report, against a list of every possible answer sheet
+(src/sheets.stet). Reading your file and printing the report are only tested. So if a line is misread,
+the numbers are exact, but for a different quiz from yours. [REVIEWS.md](REVIEWS.md) has examples.
 
 Proved:
 - Each sensible sheet is counted once, and nothing else is. A sheet is sensible if the hints allow
@@ -203,15 +203,14 @@ Proved:
   and either copy is right.
 - A blank counts as one right answer whichever of its answers it holds, and as wrong with any other
   word.
-- Each sheet is counted under the score that its exercise's rule gives it, and each way to guess at
-  the whole quiz under the sum of its exercises' scores. The average is the average of those.
+- Each sheet gets the score that its exercise's rule gives it, and a guess at the whole quiz gets the
+  sum of its exercises' scores. The chances and averages take every sensible guess as equally likely.
 - The exact chances of the scores total one, for an exercise and for a quiz.
 - Full marks are what a sheet with every answer right would get. No guess scores more, or below zero.
 - The marks go up in the largest step that divides one point and every amount in the scoring rules,
   and no guess scores between two steps.
-- Guessing reaches the suggested pass mark no more often than the limit. It reaches each lower step
-  more often, and each lower score that some guess gets. If no mark is suggested, then none up to full
-  marks meets the limit.
+- Random guessing reaches the suggested pass mark no more often than the limit, and any lower step
+  would break the limit. If no mark is suggested, then none up to full marks meets the limit.
 - The ranking has each exercise once, with its own scores, share and chance of full marks. None has a
   larger share than the one above it, or the same share and a better chance of full marks.
 
@@ -221,17 +220,19 @@ Proved with `--habits`:
   of ticks, and `one word` gives the same weight to each word that fits a blank.
 - Each habit's chances of the quiz's scores are exact, and total one. Its own mark is the lowest step
   that meets the limit, and is `none` only if even full marks don't.
-- No habit reaches the safe pass mark more often than the limit, and some habit reaches each lower step
-  more often. If no mark is called safe, then none up to full marks is.
+- No habit in the table reaches the safe pass mark more often than the limit. At any lower step, one of
+  them would. If no mark is called safe, then none up to full marks is.
 - The habit that's named has the best chance, and is the first in the table that does.
-- An exercise is listed just if some habit raises its share, with a habit that raises it most, and that
-  habit's exact share.
+- The last lines list every exercise whose share a habit raises, and no other. Each names a habit that
+  raises it most, and gives that habit's exact share.
 - The numbers in the rest of the report are the same as without the option.
 
 Only tested:
-- Reading the quiz and the limit: which spellings are the same word, which answers a blank lists,
-  which words a hint or a group stands for, whether reuse is permitted, what a `score` or `choose` line
-  says, and pointing out mistakes, such as a bank that can't get every blank right at once.
+- Reading the quiz and the limit: which words a bank, a sentence or a selection has, which spellings
+  are the same word, which answers a blank lists, which words a hint or a group stands for, whether
+  reuse is permitted, and what a `score` or `choose` line says.
+- Pointing out mistakes, such as two lines typed as one, or a bank that can't get every blank right at
+  once.
 - Writing the report: the table's rows and running totals, rounding, keeping tied exercises in the
   quiz's order, the warning, and using `--limit` in place of the quiz's limit.
 - The order of the habits, their names, that none is listed twice, naming the fewest ticks on a tie,
