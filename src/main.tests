@@ -754,3 +754,14 @@ test "an answer can't be empty" with scenarios {
     """
   expect_mistake(text, "line 3: there's a `|` with no word beside it")
 }
+
+// ---- Lines that could be misread
+
+test "a slash, a dash or a question mark isn't a piece of a sentence" with scenarios {
+  (sentence, piece) =
+    each(("El gato / come / pan", "/"), ("El gato – come", "–"), ("Tu viens ici\u{a0}?", "?"))
+  expect_mistake(
+    "ordering: Cat\n  sentence: {sentence}\n",
+    "line 2: `{piece}` has no letter or digit in it. Separate the pieces with bars (`|`)",
+  )
+}
