@@ -407,12 +407,32 @@ test "a drawn sentence has a piece for each word or is refused, whatever joins i
   drawn = draw_exercise(edit rng)
   line = drawn.lines.first_where(line => line.starts_with("sentence: ")) else return
   words = line.trim_prefix("sentence: ").replace("|", "").words().list().map(word => copy word)
-  for joint in ["", ",", "、", "・", "/", "\u{200b}", "\u{3000}", " ", "|"] {
+  joints: List<Text> = ["", ",", "、", "・", "/", "//", "->", "\u{200b}", "\u{3000}", " ", "|"]
+  for joint in joints + joints.map(joint => " {joint} ") {
     text = "ordering: A\nsentence: {words.join(joint)}"
     if mistake(text) == "no mistake" {
       expect (text, read(text).exercises[0].full_marks().units) == (text, 100 * words.size)
     }
   }
+}
+
+test "between spaces, a character in Unicode is a piece just if it's a letter or a numeral" {
+  for code in 0..0xe1000 {
+    c = Char.of(u32(code)) else continue
+    if unicode.category(c) is :unassigned | :private_use { continue }
+    pieces = read("ordering: A\nsentence: uno {c} dos").exercises[0].full_marks() catch _ { 0 }
+
+    // A few letters can't be seen, and one is an apostrophe.
+    is_piece = unicode.category(c).label[0] is 'L' | 'N'
+      and not unicode.is_default_ignorable(c)
+      and c != '\u{2bc}'
+    expect (code, pieces > 2) == (code, is_piece)
+  }
+}
+
+test "a piece may have marks beside its letter, and with bars it may be anything" {
+  three = each("¿Qué? «a» 2,", "猫が ２ 匹。", "Tu viens | ici | ?", "/ | – | ...")
+  expect scores("ordering: A; sentence: {three}") == "0:2 1:3 3:1"
 }
 
 // Retypes the line's list with no bars, if it starts with one of the keys.
