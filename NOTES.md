@@ -28,6 +28,7 @@
   guesses, and not three.
 - A guesser leaves no blank empty, even when wrong answers cost points.
 - A sentence has one right order.
+- Any numeral counts as a digit in a sentence's piece, so `〇`, `Ⅻ` and `½` need no bars. An emoji does.
 - An answer that a blank lists twice counts once. A group's name isn't an answer.
 - Without reuse, the bank has to be able to get every blank right at once, each by any of its answers.
   The first blank that makes this impossible is a mistake.

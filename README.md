@@ -59,6 +59,10 @@ at the end of another line.
 | `selection:` | `right: a \| b` and `wrong: c \| d` | The options. Either list may end with a `\|`, which adds no option. |
 | | `choose: 2` or `choose: 1 to 3` | How many to tick. Without it, at least one. |
 
+In a sentence without bars, a piece with no letter or digit, of any script, is a mistake. That covers
+the slashes of `El gato / come / pan`, a dash, and the `?` of `Tu viens ici ?`. With bars, any piece is
+allowed, as in `sentence: Tu viens | ici | ?`.
+
 A comma doesn't separate options. If neither `right` nor `wrong` has a `|`, a comma in either (`,`,
 `，` or `、`) is a mistake. For one option that has a comma, end its line with a bar, as in
 `right: Sí, claro |`. Commas aren't questioned once either list has a bar, so `right: a, b` beside

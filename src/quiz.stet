@@ -66,7 +66,7 @@ fn read_limit(settings: [Line]) -> Limit {
   Limit.read(line.value) else fail line.mistake("the limit {expected_limit}")
 }
 
-// Refuses a list that looks like several items, but would be read as one.
+// Refuses a list that would be cut into the wrong items for want of bars.
 fn check_separators(section: Section) {
   match section.kind {
     :matching | :word_bank => {}

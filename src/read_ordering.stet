@@ -1,4 +1,5 @@
 // Reads a sentence to put in order. Each place in it is a blank, and its words are the bank.
+import unicode
 import ./board { Blank, Board }
 import ./exercise { Exercise }
 import ./outline { Line, Section, check_keys, setting }
@@ -53,11 +54,27 @@ fn read_pieces(sentence: Line) -> List<Text> {
 }
 
 pub fn check_pieces(section: Section) {
-  if setting(section.lines, "sentence") is some(sentence) and read_pieces(sentence).size == 1 {
+  sentence = setting(section.lines, "sentence") else return
+  pieces = read_pieces(sentence)
+  if not sentence.value.has('|') and pieces.first_where(piece => is_wordless(piece)) is some(mark) {
+    fail sentence.mistake(
+      "`{mark}` has no letter or digit in it. Separate the pieces with bars (`|`)"
+    )
+  }
+
+  if pieces.size == 1 {
     fail sentence.mistake(
       "this sentence is just one piece, so every guess would be right. Separate the pieces by `|`"
     )
   }
+}
+
+// Some scripts have digits that aren't decimal ones, such as the Han 〇 and the Ethiopic ፩.
+fn is_wordless(piece: Str) -> Bool {
+  not piece.chars.any(
+    c => unicode.is_letter(c)
+      or unicode.category(c) is :decimal_number | :letter_number | :other_number
+  )
 }
 
 // Reads a hint about what may directly follow the word or the group with this name.
