@@ -765,3 +765,22 @@ test "a slash, a dash or a question mark isn't a piece of a sentence" with scena
     "line 2: `{piece}` has no letter or digit in it. Separate the pieces with bars (`|`)",
   )
 }
+
+test "a second = in a blank is pointed out" with scenarios {
+  blank = each(
+    "El elefante es ___. = grande = enorme",
+    "big = grande, huge = enorme",
+    "1 = grande | enorme - 2 = enorme",
+  )
+  text = """
+    word bank: Adjectives
+      words: grande | enorme | roja | azul | frío
+      - La sangre es ___. = roja
+      - {blank}
+    """
+  expect_mistake(
+    text,
+    "line 4: a blank has just one `=`. Give each blank its own line, and separate its answers "
+      + "with bars (`|`)",
+  )
+}
