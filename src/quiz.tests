@@ -176,6 +176,12 @@ test "only a bar after the last = separates answers" {
   expect scores("matching: A; words: -o | -a | #5 | #; - 1 = -o | -a | #5") == "0:1 1:3"
 }
 
+test "other lines may have any number of =" {
+  expect scores("matching: 1 = 1 = 1; words: a | = | b = c = d; - 1 = a; not: =") == "0:1 1:1"
+  expect scores("selection: A; right: 1 + 1 = 2; wrong: 1 = 2 = 3") == "0:2 1:1"
+  expect scores("ordering: A; sentence: a | = | b = c") == "0:2 1:3 3:1"
+}
+
 test "without a `words` line, the bank has each blank's first answer" {
   expect scores("matching: A; - 1 = el | la; - 2 = la") == "1:1 2:1"
   expect scores("matching: A; - 1 = la | el; - 2 = la; - 3 = el") == "1:1 2:1 3:1"
@@ -457,6 +463,18 @@ fn draw_lines(seed: Int) -> List<Text> {
 fn expect_mistake_on(number: Int, lines: [Text]) {
   text = lines.join("\n")
   expect (text, mistake(text).cut(':').0) == (text, "line {number}")
+}
+
+test "one more = anywhere in a drawn blank is pointed out" {
+  lines = draw_lines(each(0..100))
+  for at, line in lines {
+    if not line.starts_with("-") { continue }
+    for (place, _) in unicode.char_indices(line) {
+      var damaged = copy lines
+      damaged[at].insert(if place == 0 { line.size } else { place }, "=")
+      expect_mistake_on(at + 1, damaged)
+    }
+  }
 }
 
 test "any line break that's left out of a drawn quiz is pointed out" {
