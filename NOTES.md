@@ -1,10 +1,7 @@
 # Notes
 
 ## Open questions about the spec
-- Should `- 1 = el | la - 2 = la` be a mistake? It used to get a report, as one blank with a long
-  prompt, and the ticket for several answers says that such a quiz keeps its report. But it now also
-  makes sense as two blanks, and counting it as one would break rule 7. So it's pointed out, like any
-  other two lines that were typed as one.
+None.
 
 ## Rules that must always hold
 1. A word bank answer is never reused, unless the exercise permits it.
@@ -43,15 +40,16 @@
   and non-joiner, the selectors of Mongolian and Han forms, and the tags in a flag. A control
   character is a mistake, except in a title or a comment.
 - Any line break ends a line, including a lone carriage return and a word processor's soft break.
-- A line is a mistake if it would also make sense as two, as in `- 1 = el - 2 = la`. So is a comment
+- A line is a mistake if it would also make sense as two, as in `- 1 = el not: la`. So is a comment
   at the end of a line. That includes `wrong: a | choose: 1` and `wrong: a | # easy`. In a title, `#`
   is just text.
 - A `#` after a bar starts an option, and not a comment, if no space follows it or another bar does.
-- A blank's answers are what follows its last `=`, so a bar before that is part of the prompt.
+- A blank's answers are what follows its `=`, so a bar before that is part of the prompt.
 - A hint that rules out a right answer is a mistake, so full marks can always be guessed.
 - An unknown key, a setting given twice, an option listed twice in a selection, and an exercise
   that's worth nothing are mistakes too. Only one mistake is reported.
-- An exercise that's too large even to read is refused before its own mistakes, or later ones, are
+- A line with no name or no value, a control character and a blank's second `=` are pointed out first.
+  Then an exercise that's too large even to read is refused before its own mistakes, or later ones, are
   looked for. Otherwise mistakes come first, then too many habits, and nothing is counted until there
   are neither.
 - The bands of a score go from fewest mistakes to most, and each is worth less than the one before.

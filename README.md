@@ -84,6 +84,9 @@ the exercise's words, and no hint may rule one out. Without a `words` line, only
 answer goes in the bank. Blanks may share answers, but without `reuse: yes` the bank needs enough
 words for all the blanks to be right at once.
 
+A blank with more than one `=` is a mistake, even if one is meant as part of the prompt. Other lines may
+have any number.
+
 ### Hints
 `only` keeps just the words that it lists, and `not` rules them out. Every hint applies, so
 `only: feminine` with `only: plural` leaves the words that are both. A line such as

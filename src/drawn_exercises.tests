@@ -194,7 +194,7 @@ fn draw_bank(edit rng: Rng, words: [Text]) -> Drawn {
   for at, accepted in answers {
     bad_hints.clear()  // Only the last blank's hints can go last.
     body.push(
-      "- {pick(edit rng, ["Es ___.", "note: 1 + 1 = ___", "a | b"])} = {accepted.join(" | ")}"
+      "- {pick(edit rng, ["Es ___.", "note: 1 + 1 is ___", "a | b"])} = {accepted.join(" | ")}"
     )
     for _ in 0..rng.below(4) {
       hint = names.draw_hint(edit rng)

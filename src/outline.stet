@@ -82,6 +82,13 @@ pub fn read_line(number: Int, text: Str) -> Line {
     else fail Mistake { line: number, message: "expected `name: value` or `- prompt = answer`" }
   line = Line { number, key: key.trim(), value: value.trim() }
   if line.value.is_empty() { fail line.mistake("there's nothing after `{text}`") }
+  if line.key == "-" and line.value.count("=") > 1 {
+    fail line.mistake(
+      "a blank has just one `=`. Give each blank its own line, "
+        + "and separate its answers with bars (`|`)"
+    )
+  }
+
   line
 }
 

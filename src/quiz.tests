@@ -107,11 +107,13 @@ test "no blank is lost, however its line ends" {
 
 test "two blanks on one line are pointed out" {
   expect mistake("matching: A; - 1 = el - 2 = la; - 3 = lo")
-    == "line 2: `- 2 = la` looks like a line of its own. Move it down, or reword this line"
+    == "line 2: a blank has just one `=`. Give each blank its own line, "
+      + "and separate its answers with bars (`|`)"
 }
 
 test "a hint, a limit or a comment at the end of another line is pointed out" {
-  expect mistake("matching: A; - 1 = el not: la; - 2 = la").starts_with("line 2: `not: la` looks")
+  expect mistake("matching: A; - 1 = el not: la; - 2 = la")
+    == "line 2: `not: la` looks like a line of its own. Move it down, or reword this line"
   expect mistake("title: A limit: 1%; matching: B; - 1 = el").starts_with("line 1: `limit: 1%`")
   expect mistake("ordering: A; sentence: El gato come # easy").starts_with("line 2: `# easy` looks")
 }
@@ -170,9 +172,9 @@ test "an answer that's listed twice counts once" {
   expect scores("matching: A; reuse: {reuse}; words: sí | no; - 1 = sí | si\u{301}") == "0:1 1:1"
 }
 
-test "only a bar after the last = separates answers" {
+test "only a bar after the = separates answers" {
   expect scores("matching: A; words: y | o | y/o | y, o; - 1 = {each("y/o", "y, o")}") == "0:3 1:1"
-  expect scores("matching: A; words: y | o | e; - y | o = y | o = e") == "0:2 1:1"
+  expect scores("matching: A; words: y | o | e; - y | o = e") == "0:2 1:1"
   expect scores("matching: A; words: -o | -a | #5 | #; - 1 = -o | -a | #5") == "0:1 1:3"
 }
 
@@ -212,7 +214,7 @@ test "mistakes in a blank's answers" {
 }
 
 test "a blank with several answers can't swallow the next line, or be swallowed" {
-  expect mistake("{sizes}; - 1 = grande | enorme - 2 = roja").starts_with("line 3: `- 2 = roja`")
+  expect mistake("{sizes}; - 1 = grande | enorme - 2 = roja").starts_with("line 3: a blank has")
   expect mistake("{sizes} - 1 = grande | enorme; - 2 = grande").starts_with("line 2: `- 1 = grande")
 }
 

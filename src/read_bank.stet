@@ -68,7 +68,7 @@ fn read_prompts(section: Section) -> List<Prompt> {
 }
 
 fn read_answers(line: Line) -> List<Text> {
-  (_, after_equals) = line.value.cut_last('=')
+  (_, after_equals) = line.value.cut('=')
   listed = (after_equals else "").trim()
   if listed.is_empty() { fail line.mistake("expected `- prompt = answer`") }
   Set.of(Line { ..line, value: listed }.items()).keys()

@@ -44,7 +44,7 @@ fn mentioned_words(line: Line) -> List<Text> {
     return line.value.words().map(word => copy word)
   }
 
-  list = if line.key == "-" { line.value.cut_last('=').1 else "" } else { line.value[..] }
+  list = if line.key == "-" { line.value.cut('=').1 else "" } else { line.value[..] }
   list.split('|').map(item => copy item.trim())
 }
 
