@@ -784,3 +784,40 @@ test "a second = in a blank is pointed out" with scenarios {
       + "with bars (`|`)",
   )
 }
+
+test "an apostrophe or an ij is the same however it's typed, but œ isn't oe" with scenarios {
+  text = """
+    matching: Short forms
+      - She is = 's
+      - Tom has = ‘s
+      - I am = 'm
+      - We are = 're
+
+    word bank: Spellings
+      words: l´eau | l`eau | ĳs | cœur | coeur
+      - water = l'eau
+      - ice = ijs
+    """
+  expected = """
+    Sensible guesses: 156
+    Average score by guessing: 53/26 of 6
+
+    Score  Chance  This or more
+        0    7/78             1  #######
+        1   19/78         71/78  ####################
+        2   19/52           2/3  ##############################
+        3  29/156        47/156  ###############
+        4    1/13          3/26  ######
+        5   5/156          1/26  ###
+        6   1/156         1/156  #
+
+    Suggested pass mark: 5 of 6
+    The chance of guessing that or more is 1/26, and your limit is 5%.
+
+    Most guessable first  Share    Average  Full marks  Guesses
+    1. Short forms          3/8   3/2 of 4        1/12       12
+    2. Spellings           7/26  7/13 of 2        1/13       13
+
+    """
+  expect_report("--exact", text, expected)
+}
