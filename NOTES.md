@@ -32,13 +32,9 @@ None.
 - An `after` hint lets its word go last. So with `only after la: casa`, `la casa es roja` has 12
   guesses, 6 of which end in `la`.
 - A capital or a full stop is a hint only if the tutor writes that hint.
-- Words are identical if they're spelled the same, however their accents, spaces, apostrophes,
-  hyphens and ligatures were typed. Capitals and punctuation count, so `El` isn't `el`, and `pan.`
-  isn't `pan`. The wide bar `｜` separates items as `|` does.
-- Invisible characters, such as zero-width spaces, soft hyphens and direction marks, are ignored.
-  Those that shape their neighbors count as spelling, even in a Latin word: the zero-width joiner
-  and non-joiner, the selectors of Mongolian and Han forms, and the tags in a flag. A control
-  character is a mistake, except in a title or a comment.
+- Words are identical only if README.md's list of spellings makes them so. The report prints a title
+  in the same plain spelling.
+- A control character is a mistake, except in a title or a comment.
 - Any line break ends a line, including a lone carriage return and a word processor's soft break.
 - A line is a mistake if it would also make sense as two, as in `- 1 = el not: la`. So is a comment
   at the end of a line. That includes `wrong: a | choose: 1` and `wrong: a | # easy`. In a title, `#`

@@ -87,6 +87,21 @@ words for all the blanks to be right at once.
 A blank with more than one `=` is a mistake, even if one is meant as part of the prompt. Other lines may
 have any number.
 
+### Which words are the same
+Two words are the same only if they differ in nothing but these:
+
+| Spelling | Counts as the same |
+|-|-|
+| Apostrophes | `'`, `’`, `‘`, `ʼ`, `´` and `` ` `` |
+| Hyphens | `-`, Unicode's hyphen (U+2010) and its non-breaking one (U+2011), but no dash |
+| Ligatures | `ﬀ`, `ﬁ`, `ﬂ`, `ﬃ`, `ﬄ`, `ﬅ`, `ﬆ`, `ĳ` and `Ĳ`, and their letters: `ff`, `fi`, `fl`, `ffi`, `ffl`, `st`, `st`, `ij` and `IJ` |
+| Accents | `é` as one character or as `e` and an accent, and whatever else Unicode calls canonically equivalent |
+| Spaces | One space, and any run of spaces, tabs, no-break spaces or wide ones |
+| Invisible characters | A word with or without zero-width spaces, soft hyphens, direction marks and the like. But the zero-width joiner and non-joiner, the selectors of Mongolian and Han forms, and the tags in a flag count as spelling. |
+
+Nothing else is merged. So `El` isn't `el`, `pan.` isn't `pan`, `cœur` isn't `coeur`, and `și` isn't
+`şi`. The wide bar `｜` separates items as `|` does.
+
 ### Hints
 `only` keeps just the words that it lists, and `not` rules them out. Every hint applies, so
 `only: feminine` with `only: plural` leaves the words that are both. A line such as

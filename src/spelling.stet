@@ -1,16 +1,17 @@
-// Gives text one spelling, so that words that look the same compare equal however they were typed.
+// Gives text one spelling, so that words compare equal if README.md says that they're the same.
 import unicode
 
 pub fn tidy(written: Str) -> Text {
   var plain = ""
   for c in written.chars {
     match c {
-      '’' | '\u{2bc}' => plain.push('\'')
+      // The last two are Greek accents, which Unicode defines to be ` and ´.
+      '’' | '‘' | '\u{2bc}' | '`' | '´' | '\u{1fef}' | '\u{1ffd}' => plain.push('\'')
       '\u{2010}' | '\u{2011}' => plain.push('-')
       '｜' => plain.push('|')
 
       // These are ligatures such as fi. On other text, NFKC would merge too much, as in nº and no.
-      '\u{fb00}'..='\u{fb06}' => plain.add(unicode.nfkc("{c}"))
+      '\u{fb00}'..='\u{fb06}' | 'ĳ' | 'Ĳ' => plain.add(unicode.nfkc("{c}"))
       else => if not is_stray_mark(c) { plain.push_char(c) }
     }
   }
