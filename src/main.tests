@@ -821,3 +821,85 @@ test "an apostrophe or an ij is the same however it's typed, but œ isn't oe" wi
     """
   expect_report("--exact", text, expected)
 }
+
+fn expect_run_on(text: Str, number: Int, rest: Str) {
+  advice = "looks like a line of its own. Move it down, or reword this line"
+  expect_mistake(text, "line {number}: `{rest}` {advice}")
+}
+
+test "a line can't swallow the next with no space between them" with scenarios {
+  fruit = "selection: Fruit\nright: manzana\nwrong: mesa | silla | casa | perrochoose: 1\n"
+  expect_run_on(fruit, 3, "choose: 1")
+  expect_run_on("ordering: Cat\n  sentence: El gato come.# easy\n", 2, "# easy")
+  limited = "title: Quiz 3limit: 1%\n\nordering: Cat\n  sentence: El gato come pan\n"
+  expect_run_on(limited, 1, "limit: 1%")
+}
+
+test "nor with a bar between them" with scenarios {
+  articles = """
+    word bank: Articles
+      words: el | la | los | las | reuse: yes
+      - gato = el
+      - casa = la
+    """
+  expect_run_on(articles, 2, "reuse: yes")
+  expect_run_on("ordering: Cat\n  sentence: El | gato | come | # easy\n", 2, "# easy")
+}
+
+test "marks that only look like a mistake keep their report" with scenarios {
+  text = """
+    title: Quiz # 3
+
+    ordering: A question
+      sentence: Tu viens | ici | ?
+
+    ordering: Cats
+      sentence: 猫が 2 匹。
+
+    word bank: Notes
+      words: do | do# | re | #5
+      - C sharp = do#
+
+    selection: Which is right: a or b?
+      right: uno + uno = dos
+      wrong: uno + uno = tres
+      score: 1 per right, 0.33 off per wrong
+    """
+  expected = """
+    Quiz # 3
+    Sensible guesses: 432
+    Average score by guessing: 421/150 of 8
+
+    Score  Chance  This or more
+        0    1/36             1  #####
+     0.67    1/36         35/36  #####
+        1  13/108         17/18  ####################
+     1.67    5/54        89/108  ###############
+        2  79/432        79/108  ##############################
+     2.67  13/144        79/144  ###############
+        3    5/36         11/24  #######################
+     3.67   7/144         23/72  ########
+        4  43/432         13/48  ################
+     4.67  11/216        37/216  ########
+        5   7/108        13/108  ###########
+     5.67    1/72          1/18  ##
+        6    1/48          1/24  ###
+     6.67   1/144          1/48  #
+        7   1/108          1/72  ##
+     7.67   1/432         1/216
+        8   1/432         1/432
+
+    Suggested pass mark: 5.68 of 8
+    The chance of guessing that or more is 1/24, and your limit is 5%.
+
+    Most guessable first          Share       Average  Full marks  Guesses
+    4. Which is right: a or b?  167/300  167/300 of 1         1/3        3
+    1. A question                   1/3        1 of 3         1/6        6
+    2. Cats                         1/3        1 of 3         1/6        6
+    3. Notes                        1/4      1/4 of 1         1/4        4
+
+    A student with a habit may do better. Check with --habits.
+
+    """
+  expect_report("--exact", text, expected)
+}
