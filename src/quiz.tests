@@ -1,6 +1,6 @@
 import random
 import unicode
-import ./drawn_exercises { draw_exercise }
+import ./drawn_exercises { draw_exercise, pick }
 import ./fraction { nat }
 import ./points { Points, show }
 
@@ -479,25 +479,73 @@ test "one more = anywhere in a drawn blank is pointed out" {
   }
 }
 
+// What may be left between two lines that were typed as one.
+const seams: List<Str> = [" ", "", "|", " |", "| ", " | "]
+
 test "any line break that's left out of a drawn quiz is pointed out" {
   lines = draw_lines(each(0..150))
+  seam = each(seams)
   for at in 1..lines.size {
     var joined = copy lines
     second = joined.remove(at)
-    joined[at - 1] += " {second}"
+    joined[at - 1] += "{seam}{second}"
     expect_mistake_on(at, joined)
   }
 }
 
 test "so is a comment at the end of any line but a title" {
   lines = draw_lines(each(0..150))
+  seam = each(seams)
   for at, line in lines {
     var noted = copy lines
-    noted[at] += " # check this"
+    noted[at] += "{seam}# check this"
     if line == "title: A" or line.ends_with(": Part") {
       expect mistake(noted.join("\n")) == "no mistake"
     } else {
       expect_mistake_on(at + 1, noted)
     }
   }
+}
+
+// README.md's rule, the slow way: put a line break at each place in the line, and read the file.
+fn makes_sense_as_two(lines: [Text], at: Int) -> Bool {
+  line = lines[at]
+  is_title = outline.read_line(1, line).is_title()
+  for (cut, _) in unicode.char_indices(line) {
+    (first, second) = (line[..cut], line[cut..])
+    if first.is_empty() or second.starts_with(" ") { continue }
+    if second.starts_with("#") {
+      is_set_apart = first.ends_with(" ") and not first.ends_with("| ")
+      if is_title or not (is_set_apart or (second.starts_with("# ") and not second.has('|'))) {
+        continue
+      }
+    }
+
+    for kept in [first, first.trim().trim_suffix("|")] {
+      text = (lines[..at] + ["{kept}\n{second}"] + lines[at + 1..]).join("\n")
+      if is_valid(outline.read(text) catch Mistake(_) { continue }) { return true }
+    }
+  }
+
+  false
+}
+
+test "a line with odd endings is taken for two just if some cut makes sense of it" {
+  seed = each(0..3000)
+  var rng = random.new(seed), lines = draw_lines(seed / 10)
+  scraps: List<Text> = [
+    "#", "#5", "-", "-o", "=", ":", "k", "é", "el", "la", "not", "not :", "only: el", "group g:",
+    "not after el:", "only last:", "reuse: yes", "choose : 1", "score: 1 per right", "limit: 2%",
+  ]
+  at = rng.below(lines.size)
+  for _ in 0..rng.between(1, 3) {
+    ending = if rng.below(4) == 0 { pick(edit rng, lines) } else { pick(edit rng, scraps) }
+    lines[at] += pick(edit rng, seams) + ending
+  }
+
+  text = lines.join("\n")
+  _ = outline.read(text) catch Mistake(_) { return }  // A blank with a second `=` is never cut.
+  found = mistake(text)
+  is_taken_for_two = found.starts_with("line {at + 1}:") and found.contains("a line of its own")
+  expect (text, is_taken_for_two) == (text, makes_sense_as_two(lines, at))
 }
