@@ -1,7 +1,9 @@
 # Notes
 
 ## Open questions about the spec
-None.
+- Should a comment that ends with a whole line, such as `# check thisreuse: yes`, be a mistake? It
+  would make sense as two, but so would `# reuse: yes`, which is how a line is switched off. So a
+  comment is never cut.
 
 ## Rules that must always hold
 1. A word bank answer is never reused, unless the exercise permits it.
@@ -10,7 +12,8 @@ None.
 4. The chances of the scores total exactly one.
 5. Guessing reaches the suggested pass mark no more often than my limit, and no lower mark would do.
 6. If no pass mark meets my limit, I'm told so, and only then.
-7. A mistake in my quiz file is pointed out, and never turned into a wrong number.
+7. A mistake in my quiz file is pointed out with its line, and never turned into a wrong number.
+   README.md lists the lines typed as one that can't be told from what I meant.
 8. If I get a report, it counts every exercise exactly. Nothing is estimated or left out to fit the
    limit on an exercise's size.
 9. The same quiz is counted, or refused, every time and on every computer.
@@ -36,10 +39,8 @@ None.
   in the same plain spelling.
 - A control character is a mistake, except in a title or a comment.
 - Any line break ends a line, including a lone carriage return and a word processor's soft break.
-- A line is a mistake if it would also make sense as two, as in `- 1 = el not: la`. So is a comment
-  at the end of a line. That includes `wrong: a | choose: 1` and `wrong: a | # easy`. In a title, `#`
-  is just text.
-- A `#` after a bar starts an option, and not a comment, if no space follows it or another bar does.
+- If a line makes sense as two in several ways, the message names the first cut at a space, or else the
+  first of all.
 - A blank's answers are what follows its `=`, so a bar before that is part of the prompt.
 - A hint that rules out a right answer is a mistake, so full marks can always be guessed.
 - An unknown key, a setting given twice, an option listed twice in a selection, and an exercise

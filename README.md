@@ -87,6 +87,24 @@ words for all the blanks to be right at once.
 A blank with more than one `=` is a mistake, even if one is meant as part of the prompt. Other lines may
 have any number.
 
+### Two lines typed as one
+**A line is a mistake if it would make sense as two,** cut anywhere, ignoring a bar just before the cut.
+So `title: Quiz 3limit: 1%` is one, and so are `words: el | la | reuse: yes` and
+`sentence: El gato come.# easy`. It makes sense as two if the exercise, or the quiz's settings, would
+then have no mistake, except perhaps for missing bars. So `selection: Which is right: a or b?` is fine
+above a `right` line.
+
+A `#` after a space starts a comment. After a bar, or with no space before it, it only does if a space
+follows it and no bar comes later, so `words: do | do# | re | #5` has four words. In a title, `#` is
+always text.
+
+Nothing further is guessed, so these can get past, and be counted as words, a prompt or a title:
+- Three lines typed as one, as in `sentence: El gato come only first: El only last: come`.
+- A second line that has a mistake of its own, as in `wrong: mesa | silla chose: 1`.
+- A comment that the rule for `#` takes for text, as in `sentence: El gato come.#easy`.
+
+A line that's typed at the end of a comment gets past too, and is skipped with it.
+
 ### Which words are the same
 Two words are the same only if they differ in nothing but these:
 

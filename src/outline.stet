@@ -132,9 +132,15 @@ pub fn check_keys(lines: [Line], known: [Str]) {
   }
 }
 
+// Whether a line that has this before its colon is a heading, or has one of the known keys.
+pub fn may_come_next(name: Str, known: [Str]) -> Bool {
+  key = name.trim()
+  Kind.all.any(kind => kind.heading == key) or known.any(pattern => key_matches(key, pattern))
+}
+
 fn key_matches(key: Str, pattern: Str) -> Bool {
-  if pattern.cut_last(' ') is (start, some(last)) and last == last.upper_ascii() {
-    return key.starts_with("{start} ")
+  if pattern.find_last(' ') is some(space) and pattern[space + 1] is 'A'..='Z' {
+    return key.starts_with(pattern[..space + 1])
   }
 
   key == pattern

@@ -2,12 +2,14 @@
 import ./exercise { Exercise }
 import ./habit_scores
 import ./limit { Limit, expected_limit }
-import ./outline { Line, Mistake, Outline, Section, check_keys, setting }
+import ./outline { Line, Kind, Mistake, Outline, Section, check_keys, setting }
 import ./read_bank
 import ./read_ordering
 import ./read_selection
 import ./reading_cost
 import ./run_on
+
+const setting_keys: List<Str> = ["title", "limit"]
 
 pub data Quiz { title: Text?, limit: Limit, exercises: List<Exercise> }
 
@@ -38,8 +40,11 @@ pub fn read(bytes: [u8], with_habits: Bool = false) -> Quiz uses nothing {
 }
 
 fn read_strictly(file: Outline) -> Quiz {
-  run_on.check(file.settings, is_valid)
-  for section in file.sections { run_on.check([section.heading] + section.lines, is_valid) }
+  run_on.check(file.settings, setting_keys, is_valid)
+  for section in file.sections {
+    run_on.check([section.heading] + section.lines, known_keys(section.kind), is_valid)
+  }
+
   read_outline(file, check_separators)
 }
 
@@ -50,7 +55,7 @@ fn is_valid(file: Outline) -> Bool {
 }
 
 fn read_outline(file: Outline, check: fn(Section) fails Mistake) -> Quiz {
-  check_keys(file.settings, ["title", "limit"])
+  check_keys(file.settings, setting_keys)
   Quiz {
     title: setting(file.settings, "title").map(line => line.value),
     limit: read_limit(file.settings),
@@ -72,6 +77,14 @@ fn check_separators(section: Section) {
     :matching | :word_bank => {}
     :ordering => read_ordering.check_pieces(section)
     :selection => read_selection.check_commas(section)
+  }
+}
+
+fn known_keys(kind: Kind) -> [Str] {
+  match kind {
+    :matching | :word_bank => read_bank.keys
+    :ordering => read_ordering.keys
+    :selection => read_selection.keys
   }
 }
 

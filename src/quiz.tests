@@ -125,6 +125,19 @@ test "text that only looks like a second line is kept" {
   expect scores("ordering: A; sentence: Vivo | en el | #5") == "0:2 1:3 3:1"
 }
 
+test "the message names the cut at a space, though a hyphen before it could start a blank" {
+  expect mistake("matching: A; words: oui | non | peut-être - no = non; - yes = oui")
+    .starts_with("line 2: `- no = non` looks")
+}
+
+test "what the README says gets past is read as it's written" {
+  expect scores("ordering: A; sentence: El gato come.#easy") == "0:2 1:3 3:1"
+  expect scores("selection: A; right: pera; wrong: mesa | silla chose: 1") == "0:6 1:1"
+  expect scores("matching: A; - 1 = el; - 2 = la; # check thisreuse: yes") == "0:1 2:1"
+  thrice = read("ordering: A\nsentence: El gato come only first: El only last: come")
+  expect thrice.exercises[0].full_marks() == 9
+}
+
 test "hints shrink the choices, and every hint on a blank applies" {
   bank = "word bank: A; words: rojo | roja | rojos | rojas | azul; - La casa es ___ = roja"
   groups = "group feminine: roja | rojas | azul; group plural: rojos | rojas"

@@ -6,11 +6,13 @@ import ./outline { Line, Section, check_keys, setting }
 import ./score_line
 import ./vocabulary { Vocabulary }
 
+pub const keys: List<Str> = ["-", "only", "not", "words", "group NAME", "reuse", "score"]
+
 // A blank's line, with the hints below it. `answers` has no repeats.
 type Prompt { line: Line, answers: List<Text>, hints: List<Line> = [] }
 
 pub fn read(section: Section) -> Exercise {
-  check_keys(section.lines, ["-", "only", "not", "words", "group NAME", "reuse", "score"])
+  check_keys(section.lines, keys)
   prompts = read_prompts(section)
   permits_reuse = read_reuse(section.lines)
   offered = if setting(section.lines, "words") is some(line) {

@@ -6,7 +6,7 @@ import ./outline { Line, Section, check_keys, setting }
 import ./score_line
 import ./vocabulary { Vocabulary }
 
-const keys: List<Str> = [
+pub const keys: List<Str> = [
   "sentence",
   "only first",
   "not first",

@@ -5,8 +5,10 @@ import ./score_line
 import ./selection { Selection }
 import ./vocabulary { Vocabulary }
 
+pub const keys: List<Str> = ["right", "wrong", "only", "not", "group NAME", "choose", "score"]
+
 pub fn read(section: Section) -> Exercise {
-  check_keys(section.lines, ["right", "wrong", "only", "not", "group NAME", "choose", "score"])
+  check_keys(section.lines, keys)
   right = read_options(section.required("right"))
   options = right + read_options(section.required("wrong"))
   vocabulary = Vocabulary(options, section.lines)

@@ -3,14 +3,15 @@
 // So a line is refused only if it would make a valid exercise or setting when cut in two.
 import ./outline { Line, Mistake, Outline }
 
-// `lines` are either the quiz's settings or one exercise with its heading.
-pub fn check(lines: [Line], is_valid: fn(Outline) -> Bool) {
+// `lines` are either the quiz's settings or one exercise with its heading, and `keys` are the ones
+// that are known there.
+pub fn check(lines: [Line], keys: [Str], is_valid: fn(Outline) -> Bool) {
   for at, line in lines {
-    for space, byte in line.value.bytes {
-      if byte != ' ' { continue }
-      halves = cut_in_two(line, space) else continue
+    // If several cuts make sense, one at a space is likelier to be the missing line break.
+    for cut in possible_cuts(line, keys).sorted_by(cut => (line.value[cut - 1] != ' ', cut)) {
+      halves = cut_in_two(line, cut) else continue
       if is_valid(outline.arrange(lines[..at] + halves + lines[at + 1..])) {
-        rest = line.value[space + 1..]
+        rest = line.value[cut..]
         fail line.mistake(
           "`{rest}` looks like a line of its own. Move it down, or reword this line"
         )
@@ -19,16 +20,49 @@ pub fn check(lines: [Line], is_valid: fn(Outline) -> Bool) {
   }
 }
 
-// The lines that there would be with a line break in place of this space, leaving out a comment.
-fn cut_in_two(line: Line, space: Int) -> List<Line>? {
-  first = Line { ..line, value: line.value[..space] }
-  rest = line.value[space + 1..]
-  if rest.starts_with("#") {
-    // A title such as `Quiz #3` changes no number. After a bar, `#5` and `# | b` are more items.
-    is_item = first.value.ends_with("|") and (not rest.starts_with("# ") or rest.has('|'))
-    return if line.is_title() or is_item { none } else { [first] }
+// The places in the value where a comment, a blank, a setting or a heading could start. Trying one
+// means reading the whole exercise again, so this rules out the rest in a single pass.
+fn possible_cuts(line: Line, keys: [Str]) -> List<Int> {
+  value = line.value[..]
+  earliest = if line.key == "-" { value.find_or_end('=') + 1 } else { 1 }
+
+  // These are about the text after the cut.
+  var first_colon: Int? = none, equals_signs = 0, has_bar = false
+  var cuts = List<Int>()
+  for cut in reverse earliest..value.size {
+    match value[cut] {
+      ':' => first_colon = cut
+      '=' => equals_signs += 1
+      '|' => has_bar = true
+      '#' => if not line.is_title() and starts_comment(value, cut, has_bar) { cuts.push(cut) }
+      '-' => if equals_signs == 1 and keys.has("-") { cuts.push(cut) }
+      'a'..='z' => if first_colon is some(end) and outline.may_come_next(value[cut..end], keys) {
+        cuts.push(cut)
+      }
+      else => {}
+    }
   }
 
+  cuts
+}
+
+// After a bar or in a word, a `#` may well be an item's, as in `a | #5` or `do# | re`.
+fn starts_comment(value: Str, hash: Int, has_later_bar: Bool) -> Bool {
+  is_set_apart = value[..hash].ends_with(" ") and not value[..hash].ends_with("| ")
+  is_set_apart or (value[hash..].starts_with("# ") and not has_later_bar)
+}
+
+// The lines that there would be with a line break here, leaving out a comment, and a bar that's
+// between the two.
+fn cut_in_two(line: Line, cut: Int) -> List<Line>? {
+  before = line.value[..cut].trim()
+  first = Line {
+    ..line,
+    value: if before == "|" { before } else { before.trim_suffix("|").trim() },
+  }
+
+  rest = line.value[cut..]
+  if rest.starts_with("#") { return [first] }
   second = outline.read_line(line.number, rest) catch Mistake(_) { return none }
   [first, second]
 }
