@@ -1,5 +1,7 @@
 // Refuses an exercise that's so long that just reading it would go over the limit. Reading makes
 // tables with a column for each word, so this has to judge by the text, before there are any.
+//
+// These charges decide which quizzes get a report, so they stay put when the reading gets faster.
 import ./budget { Budget, steps_for_clash }
 import ./outline { Line, Section }
 
@@ -15,7 +17,7 @@ pub fn check(section: Section) {
   lines = section.lines.sum(line => if line.key == "-" { mentioned_words(line).size } else { 1 })
   var answers = 0
   for line in section.lines {
-    // Each word on the line is looked for among all the words.
+    // This allows for looking for each word on the line among all the words.
     mentions = mentioned_words(line).size
     lookups = mentions * words / 2
     budget.spend(lookups)
@@ -32,7 +34,8 @@ pub fn check(section: Section) {
       budget.spend((sizes.get(name) else 1) * (lookups + words * steps_for_clash))
     }
 
-    // run_on.stet copies the line for each space, and all the lines if a second could start there.
+    // This is for run_on.stet: a copy of the line for each space, and of all the lines if a second
+    // could start there. Cuts elsewhere are free, so that they never make an exercise too large.
     budget.spend(line.value.count(" ") * line.value.size / 64)
     budget.spend(possible_starts(line.value) * lines * steps_to_copy_line)
   }

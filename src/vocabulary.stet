@@ -6,6 +6,7 @@ import ./outline { Line }
 pub type Vocabulary {
   pub readonly words: List<Text> = [],
   pub readonly copies: List<Copies> = [],
+  numbers: Map<Text, Size> = Map(),
   groups: Map<Text, List<Int>> = Map(),
 }
 
@@ -13,9 +14,10 @@ pub type Vocabulary {
 pub fn Vocabulary.new(offered: [Text], lines: [Line]) -> Vocabulary {
   var vocabulary = Vocabulary {}
   for word in offered {
-    if vocabulary.words.find(word) is some(number) {
+    if vocabulary.numbers.get(word) is some(number) {
       vocabulary.copies[number] += 1
     } else {
+      vocabulary.numbers[word] = vocabulary.words.size
       vocabulary.words.push(word)
       vocabulary.copies.push(1)
     }
@@ -23,7 +25,7 @@ pub fn Vocabulary.new(offered: [Text], lines: [Line]) -> Vocabulary {
 
   for line in lines {
     name = line.key.strip_prefix("group ") else continue
-    if vocabulary.words.has(name) or vocabulary.groups.has(name) {
+    if vocabulary.numbers.has(name) or vocabulary.groups.has(name) {
       fail line.mistake("`{name}` is already a word or a group")
     }
 
@@ -35,7 +37,7 @@ pub fn Vocabulary.new(offered: [Text], lines: [Line]) -> Vocabulary {
 }
 
 pub fn Vocabulary.number(self, line: Line, word: Str) -> Size {
-  @words.find(word) else fail line.mistake("`{word}` isn't one of this exercise's words")
+  @numbers.get(word) else fail line.mistake("`{word}` isn't one of this exercise's words")
 }
 
 // The numbers of these words, and of the words in these groups.

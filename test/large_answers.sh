@@ -45,5 +45,5 @@ awk 'BEGIN {
 }' | expect_refusal 'three unrelated answers in each of 200'
 same_answers 200000 1 200000 | expect_refusal '200,000 answers'
 
-# Each of these answers could be the start of another blank, which takes time to rule out.
+# Each of these answers looks like the start of another blank, which is charged for.
 { same_answers 300 300 300 -; echo 'reuse: yes'; } | expect_refusal '300 endings for 300'
