@@ -27,10 +27,38 @@ selections() {
   done
 }
 
+# $1 matchings of ten blanks, with $2 points for each.
+matchings() {
+  for _ in $(seq "$1"); do
+    echo 'matching: Ten'
+    seq -f '- prompt = w%g' 10
+    echo "score: $2 per right"
+  done
+}
+
 selections 5 100 0.33 > quiz
 expect_report '5 selections of 200' 'Suggested pass mark: 186.84 of 500' '4196687913 1435230'
 
 selections 100 15 0.33 > quiz
 expect_report '100 selections of 30' 'Suggested pass mark: 536.22 of 1500' '2889205135 4554110'
+
+{
+  matchings 20 1
+  selections 1 90 0.33
+  selections 1 100 0.17
+  selections 1 110 0.67
+  selections 2 120 0.29
+} > quiz
+expect_report 'small exercises, then unlike ones' 'Suggested pass mark: 216.84 of 740' '2378605390 2262911'
+
+selections 10 49 0.33 > quiz
+expect_report 'with 99 habits' 'Safe pass mark: 328.95 of 490' '1616564819 1410865' --habits
+
+# These have few scores for their range, so there's no room to keep a count for every step.
+{ selections 5 100 0.33; matchings 1 100000; } > quiz
+expect_report 'one exercise worth far more' 'Suggested pass mark: 300167.26 of 1000500' '2798822315 16064958'
+
+for _ in $(seq 30); do matchings 1 1; matchings 1 999.99; done > quiz
+expect_report 'unlike amounts' 'Suggested pass mark: 39034.62 of 300297' '900175330 2892165'
 
 exit "$failed"
