@@ -1,9 +1,16 @@
 // How many sensible guesses get each score, for one exercise or a whole quiz.
 import big { Nat }
 import ./fraction { Fraction, nat }
+import ./packing
 import ./points { Points }
 
 part proofs/distribution
+
+// Packing isn't used if it would leave more room than this for each score that's there.
+const most_steps_per_score = 8
+
+// By measurement, packing and multiplying one 64-bit limb takes about as long as this many pairs.
+const pairs_per_packed_limb = 3
 
 // A score's chance is its ways out of the total, so the claim says that the chances add up to one.
 pub type Distribution {
@@ -135,33 +142,71 @@ pub fn combine(parts: [Distribution]) -> Distribution {
     if all_describe(parts, guesses.by_part) { result.describes(all_together(guesses.by_part)) }
   }
 
-  var whole = Distribution()
-  whole.add(0, nat(1))
-  for at, part in parts {
-    invariant every guesses: AnyGuesses {
-      if all_describe(parts, guesses.by_part) {
-        whole.describes(all_together(guesses.by_part[..at]))
-      }
+  match parts {
+    [] => {
+      var nothing = Distribution()
+      nothing.add(0, nat(1))
+      nothing
     }
-
-    spec before = whole
-    whole = whole.plus(part)
-    prove every guesses: AnyGuesses {
-      if all_describe(parts, guesses.by_part) {
-        whole.describes(all_together(guesses.by_part[..at + 1]))
-      }
-    } by {
-      sums_describe_pairs(
-        before,
-        part,
-        whole,
-        all_together(guesses.by_part[..at]),
-        guesses.by_part[at],
-      )
-    }
+    [only] => only
+    else => combine(parts[..parts.size / 2]).plus_all(parts[parts.size / 2..])
   }
+}
 
-  whole
+// The scores for doing these exercises as well. Pairing scores is quickest an exercise at a time,
+// and packing them is quickest for many at once, so this takes as many as are worth packing.
+fn Distribution.plus_all(self, parts: [Distribution]) -> Distribution {
+  require not parts.is_empty()
+
+  if @is_worth_packing(parts) { return @plus_by_packing(combine(parts)) }
+  if parts is [only] { return @plus(only) }
+  @plus_all(parts[..parts.size / 2]).plus_all(parts[parts.size / 2..])
+}
+
+// Packing needs room for every step up to the highest score, even if no guess gets it. The answer
+// only affects time and memory.
+fn Distribution.is_worth_packing(self, parts: [Distribution]) -> Bool {
+  var step = @common_step(0)
+  for part in parts { step = part.common_step(step) }
+  steps = (@highest() + parts.sum(part => part.highest())).units / max(step, 1) + 1
+  limbs = (@total.bit_length() + parts.sum(part => part.total.bit_length())).ceil_div(64)
+
+  // Pairing would take at least `@ways.size * scores` pairs.
+  scores = parts.sum(part => part.ways.size)
+  steps <= most_steps_per_score * (@ways.size + scores)
+    and steps * limbs * pairs_per_packed_limb < @ways.size * scores
+}
+
+// It gives what `plus` does, in a time that goes by the range of the scores and not by their pairs.
+fn Distribution.plus_by_packing(self, other: Distribution) -> Distribution {
+  step = max(other.common_step(@common_step(0)), 1)
+  width = (@total.bit_length() + other.total.bit_length() + 63) / 64
+  Distribution.of_steps(packing.count_sums(@by_steps(step), other.by_steps(step), width), step)
+}
+
+// The most hundredths that go evenly into `so_far` and every score. It's 0 if they all are.
+fn Distribution.common_step(self, so_far: Size) -> Size {
+  var step = so_far
+  for score, _ in @ways { step = step.gcd(score.units) }
+  step
+}
+
+fn Distribution.highest(self) -> Points { @ways.keys().max() else 0 }
+
+// The ways to score 0 steps, 1 step, and so on.
+fn Distribution.by_steps(self, step: Size) -> List<Nat> {
+  require @ways.keys().all(score => score >= 0)
+
+  List.filled_by(
+    @highest().units / step + 1,
+    steps => @ways.get(Points.units(steps * step)) else Nat.zero(),
+  )
+}
+
+fn Distribution.of_steps(counts: [Nat], step: Size) -> Distribution {
+  var scores = Distribution()
+  for steps, count in counts { scores.add(Points.units(steps * step), count) }
+  scores
 }
 
 // The chance of making one of this many guesses.
