@@ -4,7 +4,7 @@ import ./fraction { Fraction, nat }
 import ./packing
 import ./points { Points }
 
-part proofs/distribution
+part proofs/distribution, proofs/combining
 
 // Packing isn't used if it would leave more room than this for each score that's there.
 const most_steps_per_score = 8
@@ -142,25 +142,43 @@ pub fn combine(parts: [Distribution]) -> Distribution {
     if all_describe(parts, guesses.by_part) { result.describes(all_together(guesses.by_part)) }
   }
 
-  match parts {
-    [] => {
-      var nothing = Distribution()
-      nothing.add(0, nat(1))
-      nothing
-    }
-    [only] => only
-    else => combine(parts[..parts.size / 2]).plus_all(parts[parts.size / 2..])
+  if parts.is_empty() { return Distribution.of_steps([nat(1)], step: 1) }
+  if parts is [only] {
+    proof one_part_is_whole(parts)
+    return only
   }
+
+  half = parts.size / 2
+  first = combine(parts[..half])
+  whole = first.plus_all(parts[half..])
+  proof halves_make_whole(parts, half, first, whole)
+  whole
 }
 
 // The scores for doing these exercises as well. Pairing scores is quickest an exercise at a time,
 // and packing them is quickest for many at once, so this takes as many as are worth packing.
 fn Distribution.plus_all(self, parts: [Distribution]) -> Distribution {
   require not parts.is_empty()
+  claim result.adds_all(self, parts)
 
-  if @is_worth_packing(parts) { return @plus_by_packing(combine(parts)) }
-  if parts is [only] { return @plus(only) }
-  @plus_all(parts[..parts.size / 2]).plus_all(parts[parts.size / 2..])
+  if @is_worth_packing(parts) {
+    rest = combine(parts)
+    packed = @plus_by_packing(rest)
+    proof add_all_at_once(self, parts, rest, packed)
+    return packed
+  }
+
+  if parts is [only] {
+    paired = @plus(only)
+    proof add_only_part(self, parts, paired)
+    return paired
+  }
+
+  half = parts.size / 2
+  halfway = @plus_all(parts[..half])
+  whole = halfway.plus_all(parts[half..])
+  proof add_by_halves(self, parts, half, halfway, whole)
+  whole
 }
 
 // Packing needs room for every step up to the highest score, even if no guess gets it. The answer
@@ -179,15 +197,43 @@ fn Distribution.is_worth_packing(self, parts: [Distribution]) -> Bool {
 
 // It gives what `plus` does, in a time that goes by the range of the scores and not by their pairs.
 fn Distribution.plus_by_packing(self, other: Distribution) -> Distribution {
+  claim result.adds(self, other)
+
   step = max(other.common_step(@common_step(0)), 1)
-  width = (@total.bit_length() + other.total.bit_length() + 63) / 64
-  Distribution.of_steps(packing.count_sums(@by_steps(step), other.by_steps(step), width), step)
+  bits = @total.bit_length()
+  other_bits = other.total.bit_length()
+  width = (bits + other_bits + 63) / 64
+  proof packing.both_fit(@total.value(), bits, other.total.value(), other_bits)
+
+  firsts = @by_steps(step)
+  seconds = other.by_steps(step)
+  counts = packing.count_sums(firsts, seconds, width)
+  both = Distribution.of_steps(counts, step)
+  proof steps_add_up(self, other, both, firsts, seconds, counts, step, width)
+  both
 }
 
 // The most hundredths that go evenly into `so_far` and every score. It's 0 if they all are.
 fn Distribution.common_step(self, so_far: Size) -> Size {
+  claim divides(result, so_far)
+  claim every score, _ in @ways { divides(result, score.units) }
+  claim every multiple: AnyScore {
+    if divides(so_far, multiple.points.units) { divides(result, multiple.points.units) }
+  }
+
   var step = so_far
-  for score, _ in @ways { step = step.gcd(score.units) }
+  scores = @ways.keys()
+  for at, score in scores {
+    invariant divides(step, so_far) and every done in scores[..at] { divides(step, done.units) }
+    invariant every multiple: AnyScore {
+      if divides(so_far, multiple.points.units) { divides(step, multiple.points.units) }
+    }
+
+    smaller = step.gcd(score.units)
+    proof divisors_chain(smaller, step)
+    step = smaller
+  }
+
   step
 }
 
@@ -195,7 +241,9 @@ fn Distribution.highest(self) -> Points { @ways.keys().max() else 0 }
 
 // The ways to score 0 steps, 1 step, and so on.
 fn Distribution.by_steps(self, step: Size) -> List<Nat> {
-  require @ways.keys().all(score => score >= 0)
+  require step > 0, @ways.keys().all(score => score >= 0)
+  proved require every score, _ in @ways { score.units % step == 0 }
+  claim @has_steps(result, step)
 
   List.filled_by(
     @highest().units / step + 1,
@@ -204,8 +252,16 @@ fn Distribution.by_steps(self, step: Size) -> List<Nat> {
 }
 
 fn Distribution.of_steps(counts: [Nat], step: Size) -> Distribution {
+  require step > 0
+  claim result.has_steps(counts, step)
+
   var scores = Distribution()
-  for steps, count in counts { scores.add(Points.units(steps * step), count) }
+  for steps, count in counts {
+    invariant scores.has_steps(counts[..steps], step)
+
+    scores.add(Points.units(steps * step), count)
+  }
+
   scores
 }
 

@@ -52,11 +52,11 @@ proof fn low_terms_are_zero(coefficients: [Integer], power: Int, x: Int) {
 }
 
 // Like `value_from`, for the sum of x to the power of each number.
-spec fn powers_from(numbers: [Int], power: Int, x: Int) -> Int {
+pub spec fn powers_from(numbers: [Int], power: Int, x: Int) -> Int {
   numbers.sum(number => if number >= power { x.power(number - power) } else { 0 })
 }
 
-proof fn split_lowest_power(numbers: [Int], power: Int, x: Int) {
+pub proof fn split_lowest_power(numbers: [Int], power: Int, x: Int) {
   claim powers_from(numbers, power, x)
     == numbers.count(number => number == power) + x * powers_from(numbers, power + 1, x)
 

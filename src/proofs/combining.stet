@@ -1,0 +1,340 @@
+// Why a quiz's exercises can be added up in halves, and by packing.
+part of distribution
+
+import ../packing { AnySteps, all_sums, are_sums, fit }
+import ../sheets { is_histogram }
+
+// ---- In halves
+
+spec data AnyTwo { firsts: List<Points>, seconds: List<Points> }
+spec data AnyMore { firsts: List<Points>, by_part: List<List<Points>> }
+
+spec fn Distribution.adds(self, first: Distribution, second: Distribution) -> Bool {
+  every guesses: AnyTwo {
+    if first.describes(guesses.firsts) and second.describes(guesses.seconds) {
+      @describes(pair_up(guesses.firsts, guesses.seconds))
+    }
+  }
+}
+
+spec fn Distribution.adds_all(self, first: Distribution, parts: [Distribution]) -> Bool {
+  every guesses: AnyMore {
+    if first.describes(guesses.firsts) and all_describe(parts, guesses.by_part) {
+      @describes(pair_up(guesses.firsts, all_together(guesses.by_part)))
+    }
+  }
+}
+
+spec fn Distribution.combines(self, parts: [Distribution]) -> Bool {
+  every guesses: AnyGuesses {
+    if all_describe(parts, guesses.by_part) { @describes(all_together(guesses.by_part)) }
+  }
+}
+
+proof fn describes_alike(scores: Distribution, guesses: [Points], others: [Points]) {
+  require scores.describes(guesses), score_alike(guesses, others)
+  claim scores.describes(others)
+}
+
+proof fn pair_with_nothing(guesses: [Points]) {
+  claim pair_up([0], guesses) == guesses
+  claim score_alike(guesses, pair_up(guesses, [0]))
+
+  pairs_commute([0], guesses)
+}
+
+proof fn split_anywhere(parts: [List<Points>], at: Int) {
+  require 0 <= at <= parts.size
+  decreases parts.size
+  claim score_alike(
+    all_together(parts),
+    pair_up(all_together(parts[..at]), all_together(parts[at..])),
+  )
+
+  if at == parts.size {
+    pair_with_nothing(all_together(parts))
+  } else {
+    earlier = parts[..parts.size - 1]
+    split_anywhere(earlier, at)
+    pair_with_either(
+      all_together(earlier),
+      all_together(parts[..at]),
+      all_together(earlier[at..]),
+      parts[parts.size - 1],
+    )
+  }
+}
+
+proof fn one_part_is_whole(parts: [Distribution]) {
+  require parts.size == 1
+  claim parts[0].combines(parts)
+
+  prove every guesses: AnyGuesses {
+    if all_describe(parts, guesses.by_part) { parts[0].describes(all_together(guesses.by_part)) }
+  } by {
+    pair_with_nothing(guesses.by_part[0])
+    prove all_together(guesses.by_part) == guesses.by_part[0]
+  }
+}
+
+proof fn halves_make_whole(
+  parts: [Distribution],
+  half: Int,
+  first: Distribution,
+  whole: Distribution,
+) {
+  require 0 <= half <= parts.size,
+    first.combines(parts[..half]),
+    whole.adds_all(first, parts[half..])
+  claim whole.combines(parts)
+
+  prove every guesses: AnyGuesses {
+    if all_describe(parts, guesses.by_part) { whole.describes(all_together(guesses.by_part)) }
+  } by {
+    spec sooner = AnyGuesses { by_part: guesses.by_part[..half] }
+    prove first.describes(all_together(sooner.by_part))
+    spec later = AnyMore { firsts: all_together(sooner.by_part), by_part: guesses.by_part[half..] }
+    split_anywhere(guesses.by_part, half)
+    describes_alike(
+      whole,
+      pair_up(later.firsts, all_together(later.by_part)),
+      all_together(guesses.by_part),
+    )
+  }
+}
+
+proof fn add_all_at_once(
+  first: Distribution,
+  parts: [Distribution],
+  rest: Distribution,
+  whole: Distribution,
+) {
+  require rest.combines(parts), whole.adds(first, rest)
+  claim whole.adds_all(first, parts)
+
+  prove every guesses: AnyMore {
+    if first.describes(guesses.firsts) and all_describe(parts, guesses.by_part) {
+      whole.describes(pair_up(guesses.firsts, all_together(guesses.by_part)))
+    }
+  } by {
+    spec later = AnyGuesses { by_part: guesses.by_part }
+    prove rest.describes(all_together(later.by_part))
+    spec two = AnyTwo { firsts: guesses.firsts, seconds: all_together(later.by_part) }
+    prove whole.describes(pair_up(two.firsts, two.seconds))
+  }
+}
+
+proof fn add_only_part(first: Distribution, parts: [Distribution], whole: Distribution) {
+  require parts.size == 1
+  require every sum: AnyScore {
+    whole.ways_of(sum.points) == pairs_making(sum.points, first.ways.entry_list(), parts[0])
+  }
+
+  claim whole.adds_all(first, parts)
+
+  prove every guesses: AnyTwo {
+    if first.describes(guesses.firsts) and parts[0].describes(guesses.seconds) {
+      whole.describes(pair_up(guesses.firsts, guesses.seconds))
+    }
+  } by {
+    sums_describe_pairs(first, parts[0], whole, guesses.firsts, guesses.seconds)
+  }
+
+  one_part_is_whole(parts)
+  add_all_at_once(first, parts, parts[0], whole)
+}
+
+proof fn pair_by_halves(firsts: [Points], parts: [List<Points>], half: Int) {
+  require 0 <= half <= parts.size
+  claim score_alike(
+    pair_up(pair_up(firsts, all_together(parts[..half])), all_together(parts[half..])),
+    pair_up(firsts, all_together(parts)),
+  )
+
+  sooner = all_together(parts[..half])
+  later = all_together(parts[half..])
+  split_anywhere(parts, half)
+  pair_with_either(pair_up(firsts, sooner), firsts, sooner, later)
+  pair_with_alike(firsts, all_together(parts), pair_up(sooner, later))
+}
+
+proof fn pair_with_alike(firsts: [Points], seconds: [Points], others: [Points]) {
+  require score_alike(seconds, others)
+  claim score_alike(pair_up(firsts, seconds), pair_up(firsts, others))
+
+  prove every sum: AnyScore {
+    pair_up(firsts, seconds).count(got => got == sum.points)
+      == pair_up(firsts, others).count(got => got == sum.points)
+  } by {
+    count_pairs(firsts, seconds, sum.points)
+    count_pairs(firsts, others, sum.points)
+    prove every first in firsts {
+      seconds.count(got => got == sum.points - first)
+        == others.count(got => got == sum.points - first)
+    } by {
+      spec rest = AnyScore { points: sum.points - first }
+      prove seconds.count(got => got == rest.points) == others.count(got => got == rest.points)
+    }
+
+    sum_same(
+      firsts,
+      first => seconds.count(got => got == sum.points - first),
+      first => others.count(got => got == sum.points - first),
+    )
+  }
+}
+
+proof fn add_by_halves(
+  first: Distribution,
+  parts: [Distribution],
+  half: Int,
+  halfway: Distribution,
+  whole: Distribution,
+) {
+  require 0 <= half <= parts.size
+  require halfway.adds_all(first, parts[..half]), whole.adds_all(halfway, parts[half..])
+  claim whole.adds_all(first, parts)
+
+  prove every guesses: AnyMore {
+    if first.describes(guesses.firsts) and all_describe(parts, guesses.by_part) {
+      whole.describes(pair_up(guesses.firsts, all_together(guesses.by_part)))
+    }
+  } by {
+    spec sooner = AnyMore { firsts: guesses.firsts, by_part: guesses.by_part[..half] }
+    spec later = AnyMore {
+      firsts: pair_up(sooner.firsts, all_together(sooner.by_part)),
+      by_part: guesses.by_part[half..],
+    }
+
+    prove halfway.describes(later.firsts)
+    pair_by_halves(guesses.firsts, guesses.by_part, half)
+    describes_alike(
+      whole,
+      pair_up(later.firsts, all_together(later.by_part)),
+      pair_up(guesses.firsts, all_together(guesses.by_part)),
+    )
+  }
+}
+
+// ---- By packing
+
+spec fn divides(step: Int, hundredths: Int) -> Bool {
+  if step == 0 { hundredths == 0 } else { hundredths % step == 0 }
+}
+
+proof fn divisors_chain(smaller: Int, step: Int) {
+  require smaller >= 0, step >= 0, divides(smaller, step)
+  claim every multiple: AnyScore {
+    if divides(step, multiple.points.units) { divides(smaller, multiple.points.units) }
+  }
+}
+
+spec fn count_by_steps(counts: [Nat], step: Int, score: Points) -> Int {
+  is_listed = step > 0 and score.units % step == 0 and 0 <= score.units / step < counts.size
+  if is_listed { counts[score.units / step].value() } else { 0 }
+}
+
+// These are the ways to score 0 steps, 1 step and so on, and no guess scores anything else.
+spec fn Distribution.has_steps(self, counts: [Nat], step: Int) -> Bool {
+  every score: AnyScore {
+    @ways_of(score.points) == count_by_steps(counts, step, score.points)
+  }
+}
+
+spec fn in_steps(guesses: [Points], step: Int) -> List<Int> {
+  require step > 0
+
+  guesses.map(got => got.units / step)
+}
+
+spec fn are_whole_steps(guesses: [Points], step: Int) -> Bool {
+  step > 0 and every got in guesses { got.units % step == 0 }
+}
+
+proof fn count_in_steps(guesses: [Points], step: Int, score: Points) {
+  require are_whole_steps(guesses, step), score.units % step == 0
+  claim guesses.count(got => got == score)
+    == in_steps(guesses, step).count(steps => steps == score.units / step)
+}
+
+proof fn steps_count_guesses(scores: Distribution, guesses: [Points], counts: [Nat], step: Int) {
+  require step > 0, scores.describes(guesses), scores.has_steps(counts, step)
+  claim are_whole_steps(guesses, step) and is_histogram(counts, in_steps(guesses, step))
+
+  prove every got in guesses {
+    got.units % step == 0 and 0 <= got.units / step < counts.size
+  } by {
+    ways_are_guesses(scores, guesses, got)
+  }
+
+  prove every steps, count in counts {
+    count.value() == in_steps(guesses, step).count(other => other == steps)
+  } by {
+    spec score = AnyScore { points: Points.units(steps * step) }
+    ways_are_guesses(scores, guesses, score.points)
+    count_in_steps(guesses, step, score.points)
+  }
+}
+
+proof fn steps_describe_guesses(scores: Distribution, guesses: [Points], counts: [Nat], step: Int) {
+  require are_whole_steps(guesses, step), is_histogram(counts, in_steps(guesses, step))
+  require scores.has_steps(counts, step)
+  claim scores.describes(guesses)
+
+  prove every score: AnyScore {
+    count_by_steps(counts, step, score.points) == guesses.count(got => got == score.points)
+  } by {
+    if score.points.units % step == 0 { count_in_steps(guesses, step, score.points) }
+  }
+}
+
+proof fn pair_in_steps(firsts: [Points], seconds: [Points], step: Int) {
+  require are_whole_steps(firsts, step), are_whole_steps(seconds, step)
+  decreases firsts.size
+  claim are_whole_steps(pair_up(firsts, seconds), step)
+  claim in_steps(pair_up(firsts, seconds), step)
+    == all_sums(in_steps(firsts, step), in_steps(seconds, step))
+
+  if firsts.last() is some(last) {
+    pair_in_steps(firsts[..firsts.size - 1], seconds, step)
+    prove in_steps(seconds.map(second => last + second), step)
+      == in_steps(seconds, step).map(second => last.units / step + second)
+  }
+}
+
+proof fn steps_add_up(
+  first: Distribution,
+  second: Distribution,
+  both: Distribution,
+  firsts: [Nat],
+  seconds: [Nat],
+  counts: [Nat],
+  step: Int,
+  width: Int,
+) {
+  require step > 0, fit(first.total.value(), second.total.value(), width)
+  require first.has_steps(firsts, step),
+    second.has_steps(seconds, step),
+    both.has_steps(counts, step)
+  require are_sums(counts, firsts, seconds, width)
+  claim both.adds(first, second)
+
+  prove every guesses: AnyTwo {
+    if first.describes(guesses.firsts) and second.describes(guesses.seconds) {
+      both.describes(pair_up(guesses.firsts, guesses.seconds))
+    }
+  } by {
+    steps_count_guesses(first, guesses.firsts, firsts, step)
+    steps_count_guesses(second, guesses.seconds, seconds, step)
+    chances_count_guesses(first, guesses.firsts, 0)
+    chances_count_guesses(second, guesses.seconds, 0)
+    spec steps = AnySteps {
+      firsts: in_steps(guesses.firsts, step),
+      seconds: in_steps(guesses.seconds, step),
+    }
+
+    prove is_histogram(counts, all_sums(steps.firsts, steps.seconds))
+    pair_in_steps(guesses.firsts, guesses.seconds, step)
+    steps_describe_guesses(both, pair_up(guesses.firsts, guesses.seconds), counts, step)
+  }
+}
