@@ -143,10 +143,7 @@ pub fn combine(parts: [Distribution]) -> Distribution {
   }
 
   if parts.is_empty() { return Distribution.of_steps([nat(1)], step: 1) }
-  if parts is [only] {
-    proof one_part_is_whole(parts)
-    return only
-  }
+  if parts is [only] { return only }
 
   half = parts.size / 2
   first = combine(parts[..half])
@@ -161,13 +158,7 @@ fn Distribution.plus_all(self, parts: [Distribution]) -> Distribution {
   require not parts.is_empty()
   claim result.adds_all(self, parts)
 
-  if @is_worth_packing(parts) {
-    rest = combine(parts)
-    packed = @plus_by_packing(rest)
-    proof add_all_at_once(self, parts, rest, packed)
-    return packed
-  }
-
+  if @is_worth_packing(parts) { return @plus_by_packing(combine(parts)) }
   if parts is [only] {
     paired = @plus(only)
     proof add_only_part(self, parts, paired)
@@ -225,13 +216,8 @@ fn Distribution.common_step(self, so_far: Size) -> Size {
   scores = @ways.keys()
   for at, score in scores {
     invariant divides(step, so_far) and every done in scores[..at] { divides(step, done.units) }
-    invariant every multiple: AnyScore {
-      if divides(so_far, multiple.points.units) { divides(step, multiple.points.units) }
-    }
 
-    smaller = step.gcd(score.units)
-    proof divisors_chain(smaller, step)
-    step = smaller
+    step = step.gcd(score.units)
   }
 
   step

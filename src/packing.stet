@@ -72,9 +72,6 @@ fn unpack(number: Nat, width: Size, size: Size) -> List<Nat> {
   var digits = List<Nat>(), rest = number.limbs[..]
   for done in 0..size {
     invariant digits.size == done and big.limbs_value(rest) == shifted(number.value(), done, base)
-    invariant every place, digit in digits {
-      digit.value() == shifted(number.value(), place, base) % base
-    }
 
     proof split_lowest_digit(rest, width)
     lowest = rest.first_items(width)

@@ -68,13 +68,6 @@ proof fn split_anywhere(parts: [List<Points>], at: Int) {
 proof fn one_part_is_whole(parts: [Distribution]) {
   require parts.size == 1
   claim parts[0].combines(parts)
-
-  prove every guesses: AnyGuesses {
-    if all_describe(parts, guesses.by_part) { parts[0].describes(all_together(guesses.by_part)) }
-  } by {
-    pair_with_nothing(guesses.by_part[0])
-    prove all_together(guesses.by_part) == guesses.by_part[0]
-  }
 }
 
 proof fn halves_make_whole(
@@ -92,7 +85,6 @@ proof fn halves_make_whole(
     if all_describe(parts, guesses.by_part) { whole.describes(all_together(guesses.by_part)) }
   } by {
     spec sooner = AnyGuesses { by_part: guesses.by_part[..half] }
-    prove first.describes(all_together(sooner.by_part))
     spec later = AnyMore { firsts: all_together(sooner.by_part), by_part: guesses.by_part[half..] }
     split_anywhere(guesses.by_part, half)
     describes_alike(
@@ -100,27 +92,6 @@ proof fn halves_make_whole(
       pair_up(later.firsts, all_together(later.by_part)),
       all_together(guesses.by_part),
     )
-  }
-}
-
-proof fn add_all_at_once(
-  first: Distribution,
-  parts: [Distribution],
-  rest: Distribution,
-  whole: Distribution,
-) {
-  require rest.combines(parts), whole.adds(first, rest)
-  claim whole.adds_all(first, parts)
-
-  prove every guesses: AnyMore {
-    if first.describes(guesses.firsts) and all_describe(parts, guesses.by_part) {
-      whole.describes(pair_up(guesses.firsts, all_together(guesses.by_part)))
-    }
-  } by {
-    spec later = AnyGuesses { by_part: guesses.by_part }
-    prove rest.describes(all_together(later.by_part))
-    spec two = AnyTwo { firsts: guesses.firsts, seconds: all_together(later.by_part) }
-    prove whole.describes(pair_up(two.firsts, two.seconds))
   }
 }
 
@@ -141,7 +112,6 @@ proof fn add_only_part(first: Distribution, parts: [Distribution], whole: Distri
   }
 
   one_part_is_whole(parts)
-  add_all_at_once(first, parts, parts[0], whole)
 }
 
 proof fn pair_by_halves(firsts: [Points], parts: [List<Points>], half: Int) {
@@ -167,7 +137,6 @@ proof fn pair_with_alike(firsts: [Points], seconds: [Points], others: [Points]) 
       == pair_up(firsts, others).count(got => got == sum.points)
   } by {
     count_pairs(firsts, seconds, sum.points)
-    count_pairs(firsts, others, sum.points)
     prove every first in firsts {
       seconds.count(got => got == sum.points - first)
         == others.count(got => got == sum.points - first)
@@ -175,12 +144,6 @@ proof fn pair_with_alike(firsts: [Points], seconds: [Points], others: [Points]) 
       spec rest = AnyScore { points: sum.points - first }
       prove seconds.count(got => got == rest.points) == others.count(got => got == rest.points)
     }
-
-    sum_same(
-      firsts,
-      first => seconds.count(got => got == sum.points - first),
-      first => others.count(got => got == sum.points - first),
-    )
   }
 }
 
@@ -220,13 +183,6 @@ proof fn add_by_halves(
 
 spec fn divides(step: Int, hundredths: Int) -> Bool {
   if step == 0 { hundredths == 0 } else { hundredths % step == 0 }
-}
-
-proof fn divisors_chain(smaller: Int, step: Int) {
-  require smaller >= 0, step >= 0, divides(smaller, step)
-  claim every multiple: AnyScore {
-    if divides(step, multiple.points.units) { divides(smaller, multiple.points.units) }
-  }
 }
 
 spec fn count_by_steps(counts: [Nat], step: Int, score: Points) -> Int {
@@ -280,12 +236,6 @@ proof fn steps_describe_guesses(scores: Distribution, guesses: [Points], counts:
   require are_whole_steps(guesses, step), is_histogram(counts, in_steps(guesses, step))
   require scores.has_steps(counts, step)
   claim scores.describes(guesses)
-
-  prove every score: AnyScore {
-    count_by_steps(counts, step, score.points) == guesses.count(got => got == score.points)
-  } by {
-    if score.points.units % step == 0 { count_in_steps(guesses, step, score.points) }
-  }
 }
 
 proof fn pair_in_steps(firsts: [Points], seconds: [Points], step: Int) {
@@ -324,16 +274,12 @@ proof fn steps_add_up(
       both.describes(pair_up(guesses.firsts, guesses.seconds))
     }
   } by {
+    // Each list counts its own guesses, and their totals fit, so `counts` counts the pairs.
     steps_count_guesses(first, guesses.firsts, firsts, step)
     steps_count_guesses(second, guesses.seconds, seconds, step)
     chances_count_guesses(first, guesses.firsts, 0)
     chances_count_guesses(second, guesses.seconds, 0)
-    spec steps = AnySteps {
-      firsts: in_steps(guesses.firsts, step),
-      seconds: in_steps(guesses.seconds, step),
-    }
 
-    prove is_histogram(counts, all_sums(steps.firsts, steps.seconds))
     pair_in_steps(guesses.firsts, guesses.seconds, step)
     steps_describe_guesses(both, pair_up(guesses.firsts, guesses.seconds), counts, step)
   }

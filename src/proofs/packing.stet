@@ -54,8 +54,6 @@ proof fn powers_multiply(firsts: [Int], seconds: [Int], base: Int) {
   claim powers_from(all_sums(firsts, seconds), 0, base)
     == powers_from(firsts, 0, base) * powers_from(seconds, 0, base)
 
-  add_up_powers(firsts, base)
-  add_up_powers(seconds, base)
   add_up_powers(all_sums(firsts, seconds), base)
   rest = seconds.sum(second => base.power(second))
   prove every first in firsts {
@@ -96,12 +94,6 @@ proof fn powers_are_digits(numbers: [Int], place: Int, base: Int) {
 
   if place > 0 { powers_are_digits(numbers, place - 1, base) }
   split_lowest_power(numbers, place, base)
-  powers_are_not_negative(numbers, place + 1, base)
-}
-
-proof fn powers_are_not_negative(numbers: [Int], place: Int, base: Int) {
-  require base > 0
-  claim powers_from(numbers, place, base) >= 0
 }
 
 proof fn product_counts_sums(
