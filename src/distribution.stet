@@ -142,6 +142,7 @@ pub fn combine(parts: [Distribution]) -> Distribution {
     if all_describe(parts, guesses.by_part) { result.describes(all_together(guesses.by_part)) }
   }
 
+  // With no exercises there's one guess, and it scores 0.
   if parts.is_empty() { return Distribution.of_steps([nat(1)], step: 1) }
   if parts is [only] { return only }
 
@@ -208,9 +209,6 @@ fn Distribution.plus_by_packing(self, other: Distribution) -> Distribution {
 fn Distribution.common_step(self, so_far: Size) -> Size {
   claim divides(result, so_far)
   claim every score, _ in @ways { divides(result, score.units) }
-  claim every multiple: AnyScore {
-    if divides(so_far, multiple.points.units) { divides(result, multiple.points.units) }
-  }
 
   var step = so_far
   scores = @ways.keys()
