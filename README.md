@@ -91,8 +91,8 @@ have any number.
 **A line is a mistake if it would make sense as two,** cut anywhere, ignoring a bar just before the cut.
 So `title: Quiz 3limit: 1%` is one, and so are `words: el | la | reuse: yes` and
 `sentence: El gato come.# easy`. It makes sense as two if the exercise, or the quiz's settings, would
-then have no mistake, except perhaps for missing bars. So `selection: Which is right: a or b?` is fine
-above a `right` line.
+then have no mistake, other than a sentence or options that lack their bars. A line that only looks like
+two is fine, such as `selection: Which is right: a or b?` above a `right` line.
 
 A `#` after a space starts a comment. After a bar, or with no space before it, it only does if a space
 follows it and no bar comes later, so `words: do | do# | re | #5` has four words. In a title, `#` is
@@ -227,13 +227,28 @@ With `--habits`, an exercise may take as many steps again for its habits. Ticks 
 `one word` does at about 600 blanks with hints, if each has a different answer. With no hints, or just a
 few words, it allows thousands.
 
-The limit is for each exercise, so a quiz with many large ones takes longer. `--habits` adds up the
-selections again for each habit, so 100 selections of 99 options can take 100 seconds, and not 3.
+## What can make a whole quiz slow
+The limit is for each exercise, and nothing limits the time or memory for adding them up. That's usually
+quick. With `0.33 off per wrong`, five selections of 200 options take under a second, and 100 selections
+of 30 take about 4. These can still make it slow:
+- **Many large exercises,** since each is counted in turn.
+- **Hundreds of thousands of different scores, in a very long quiz.** An amount such as 0.33 gives about 25
+  times as many as 0.25 does. So 100 selections of 99 options take 100 seconds and 3 GB with 0.33, and
+  under a second with whole points.
+- **Many scores with wide gaps between them,** which have to be added up a pair at a time. That comes of
+  large amounts beside small ones, or large ones with odd hundredths. Five selections of 100 options with
+  `100 per right, 33.33 off per wrong` take 15 seconds, and so can a few with 0.33 that follow an
+  exercise with `1000 per right`. Twelve matchings that each have their own large amount can take 1 GB.
+- **`--habits`,** which adds up the selections again for each habit. It takes those 100 selections of 30
+  from 4 seconds to 40.
+- **Thousands of places in one exercise where a second line could start,** since the exercise is read
+  again for each. A `words` line with 10,000 hyphens and then an `=` takes 3 seconds.
 
 ## What's proved, and what isn't
 The counting is proved, for any quiz that gets a report, against a list of every possible answer sheet
 (src/sheets.stet). Reading your file and printing the report are only tested. So if a line is misread,
-the numbers are exact, but for a different quiz from yours. [REVIEWS.md](REVIEWS.md) has examples.
+the numbers are exact, but for a different quiz from yours, as with the
+[lines typed as one](#two-lines-typed-as-one) that get past.
 
 Proved:
 - Each sensible sheet is counted once, and nothing else is. A sheet is sensible if the hints allow
@@ -271,8 +286,8 @@ Only tested:
 - Reading the quiz and the limit: which words a bank, a sentence or a selection has, which spellings
   are the same word, which answers a blank lists, which words a hint or a group stands for, whether
   reuse is permitted, and what a `score` or `choose` line says.
-- Pointing out mistakes, such as two lines typed as one, or a bank that can't get every blank right at
-  once.
+- Pointing out mistakes, such as two lines typed as one, a second `=`, a piece with no letter or digit,
+  or a bank that can't get every blank right at once.
 - Writing the report: the table's rows and running totals, rounding, keeping tied exercises in the
   quiz's order, the warning, and using `--limit` in place of the quiz's limit.
 - The order of the habits, their names, that none is listed twice, naming the fewest ticks on a tie,
@@ -284,9 +299,9 @@ Only tested:
 
 For those, the tests draw hundreds of small quizzes as text, with groups, hints, several answers and
 scoring rules, mark every sheet in a separate, plain way, and compare each line of the report, with and
-without `--habits`. They also add mistakes to drawn exercises, leave out each line break, try every
-invisible character, damage the example quiz, and run large quizzes whose answers are known. They run
-each slow kind of exercise past the limit, most at more sizes in slow/too_large.sh. Memory was measured
-by hand.
+without `--habits`. They also add mistakes to drawn exercises, leave out each line break, cut odd
+lines at every place, try every character as a spelling and as a piece, damage the example quiz, and run
+large and long quizzes whose answers are known. They run each slow kind of exercise past the limit, most
+at more sizes in slow/too_large.sh. Memory was measured by hand.
 
 Checked on every run: no count of guesses comes out negative.

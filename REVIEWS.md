@@ -1,5 +1,8 @@
 # Reviews
 
+Each is about the commit that it names. Bugs 1 to 4 have since been fixed, as have the gaps about
+slashes in a sentence and a second `=`. README.md says what holds today.
+
 ## 2027-01-09, of bce94f7
 No wrong count was found for a quiz that was read as meant. Both bugs are in reading a quiz, both need
 unusual typing, and both can give an unsafe pass mark with no warning.
