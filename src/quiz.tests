@@ -544,8 +544,13 @@ fn makes_sense_as_two(lines: [Text], at: Int) -> Bool {
 }
 
 test "a line with odd endings is taken for two just if some cut makes sense of it" {
-  seed = each(0..3000)
-  var rng = random.new(seed), lines = draw_lines(seed / 10)
+  seed = each(0..300)
+  lines = draw_lines(seed)
+  for variant in 0..10 { check_odd_endings(lines, seed * 10 + variant) }
+}
+
+fn check_odd_endings(drawn: [Text], seed: Int) {
+  var rng = random.new(seed), lines = copy drawn
   scraps: List<Text> = [
     "#", "#5", "-", "-o", "=", ":", "k", "é", "el", "la", "not", "not :", "only: el", "group g:",
     "not after el:", "only last:", "reuse: yes", "choose : 1", "score: 1 per right", "limit: 2%",
