@@ -3,7 +3,7 @@
 //
 // A step is handling one 64-bit number. The sizes and weights that callers give were fitted to
 // measurements, so that the limit comes after a few seconds and before 2 GB.
-import ./outline { Mistake }
+import ./mistake { Mistake }
 
 pub const most_steps = 4_000_000_000
 

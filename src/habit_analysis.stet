@@ -5,7 +5,7 @@ import ./exercise { Exercise }
 import ./fraction { Fraction, first_largest }
 import ./habit { Habit, at_random, habits_of }
 import ./habit_scores { scores_by_habit }
-import ./outline { Mistake }
+import ./mistake { Mistake }
 import ./pass_mark
 import ./points { Points }
 

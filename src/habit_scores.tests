@@ -1,7 +1,7 @@
 import random
 import ./drawn_exercises { draw_exercise }
 import ./fraction { Fraction }
-import ./outline { Mistake }
+import ./mistake { Mistake }
 import ./quiz
 
 fn only_exercise(text: Str) -> Exercise { quiz.read(text).exercises[0] }

@@ -1,15 +1,7 @@
 // Splits a quiz file into `key: value` lines, and those into a section for each exercise.
 import unicode
+import ./mistake { Mistake }
 import ./spelling
-
-// What's wrong with the quiz file, in words for the tutor.
-pub data Mistake { line: Int?, message: Text }
-
-Mistake is Shown {
-  fn text(self) -> Text {
-    if @line is some(number) { "line {number}: {@message}" } else { @message }
-  }
-}
 
 // A line that starts with a dash is a blank, and has the key "-".
 pub data Line { number: Int, key: Text, value: Text }

@@ -2,7 +2,8 @@
 import ./exercise { Exercise }
 import ./habit_scores
 import ./limit { Limit, expected_limit }
-import ./outline { Line, Kind, Mistake, Outline, Section, check_keys, setting }
+import ./mistake { Mistake }
+import ./outline { Line, Kind, Outline, Section, check_keys, setting }
 import ./read_bank
 import ./read_ordering
 import ./read_selection

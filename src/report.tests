@@ -2,7 +2,7 @@
 import random
 import ./credit
 import ./drawn_quizzes { draw_quiz, without_padding }
-import ./outline { Mistake }
+import ./mistake { Mistake }
 
 const market: [u8] = embed "../examples/market.quiz"
 

@@ -1,7 +1,8 @@
 // Finds two lines that were typed as one. Prompts, words and titles are free text, so they could
 // swallow the next line unnoticed. They may also just look like that, as in `Which is right: a?`.
 // So a line is refused only if it would make a valid exercise or setting when cut in two.
-import ./outline { Line, Mistake, Outline }
+import ./mistake { Mistake }
+import ./outline { Line, Outline }
 
 // `lines` are either the quiz's settings or one exercise with its heading, and `keys` are the ones
 // that are known there.

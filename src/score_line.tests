@@ -1,4 +1,4 @@
-import ./outline { Mistake }
+import ./mistake { Mistake }
 
 fn rule(value: Str) -> Credit? { read([Line { number: 7, key: "score", value }]) }
 
