@@ -36,91 +36,77 @@ pub spec fn rarely_reach(guesses: [Points], mark: Points, limit: Fraction) -> Bo
     <= limit.numerator.value() * guesses.size
 }
 
-// It fails at the first exercise that's too large to count.
-pub fn analyze(exercises: [Exercise], limit: Fraction) -> Analysis {
+// `random` is what a random guess scores on each exercise.
+pub fn analyze(exercises: [Exercise], random: [Distribution], limit: Fraction) -> Analysis {
+  proved require random.size == exercises.size
+    and every at, scores in random { scores.describes(exercises[at].guesses()) }
   spec guesses = quiz_guesses(exercises)
   spec rules = exercises.map(exercise => exercise.credit)
 
   // A score's chance is the number of guesses that get it, out of all of them.
-  claim if succeeds {
-    result.scores.describes(guesses) and result.scores.total.value() == guesses.size
-  }
+  claim result.scores.describes(guesses) and result.scores.total.value() == guesses.size
 
-  claim if succeeds {
-    result.full_marks == exercises.sum(exercise => exercise.perfect_score())
-  }
+  claim result.full_marks == exercises.sum(exercise => exercise.perfect_score())
 
   // The step is the largest that divides one point and the rules' amounts, and no score is between
   // steps.
-  claim if succeeds { is_step(result.step.units, rules) }
-  claim if succeeds {
-    every other in 1..=100 {
-      if is_step(other, rules) { other <= result.step.units }
-    }
+  claim is_step(result.step.units, rules)
+  claim every other in 1..=100 {
+    if is_step(other, rules) { other <= result.step.units }
   }
 
-  claim if succeeds {
-    every got in guesses {
-      0 <= got <= result.full_marks and got.units % result.step.units == 0
-    }
+  claim every got in guesses {
+    0 <= got <= result.full_marks and got.units % result.step.units == 0
   }
 
   // The pass mark can be earned, and meets the limit. No lower step does.
-  claim if succeeds and result.pass_mark is some(mark) {
+  claim if result.pass_mark is some(mark) {
     0 <= mark <= result.full_marks
       and mark.units % result.step.units == 0
       and rarely_reach(guesses, mark, limit)
   }
 
-  claim if succeeds and result.pass_mark is some(mark) {
+  claim if result.pass_mark is some(mark) {
     every lower: Points {
       if 0 <= lower <= mark - result.step { not rarely_reach(guesses, lower, limit) }
     }
   }
 
   // Nobody fails needlessly: a mark that let any failing score pass would break the limit.
-  claim if succeeds and result.pass_mark is some(mark) {
+  claim if result.pass_mark is some(mark) {
     every got in guesses {
       if got < mark { not rarely_reach(guesses, got, limit) }
     }
   }
 
   // The tutor is told that nothing will do only if no mark would, even one between the steps.
-  claim if succeeds and result.pass_mark is none {
+  claim if result.pass_mark is none {
     every mark: Points {
       if mark <= result.full_marks { not rarely_reach(guesses, mark, limit) }
     }
   }
 
-  claim if succeeds {
-    result.parts.size == exercises.size
-      and every at, part in result.parts { part.number == at + 1 and part.is_about(exercises) }
-  }
+  claim result.parts.size == exercises.size
+    and every at, part in result.parts { part.number == at + 1 and part.is_about(exercises) }
 
   // The ranking has each exercise once, with its own scores.
-  claim if succeeds {
-    is_permutation(result.ranking.map(part => part.number), range_list(1, exercises.size + 1))
-  }
+  claim is_permutation(result.ranking.map(part => part.number), range_list(1, exercises.size + 1))
 
-  claim if succeeds {
-    every part in result.ranking { part.is_about(exercises) }
-  }
+  claim every part in result.ranking { part.is_about(exercises) }
 
   // No exercise is more guessable than the one above it.
-  claim if succeeds {
-    every at in 1..result.ranking.size {
-      not goes_before(result.ranking[at], result.ranking[at - 1])
-    }
+  claim every at in 1..result.ranking.size {
+    not goes_before(result.ranking[at], result.ranking[at - 1])
   }
 
   var parts = List<Guessability>()
   for index, exercise in exercises {
     invariant every at, part in parts { part.number == at + 1 and part.is_about(exercises) }
 
-    parts.push(Guessability(index + 1, exercise))
+    parts.push(Guessability(index + 1, exercise, random[index]))
   }
 
-  scores = distribution.combine(parts.map(part => part.scores))
+  scores = distribution.combine(random)
   prove scores.describes(guesses)
   full_marks = parts.sum(part => part.full_marks)
   step = credit.common_step(exercises.map(exercise => exercise.credit))
@@ -162,10 +148,10 @@ pub spec fn Guessability.describes(self, exercise: Exercise) -> Bool {
     and @chance_of_full_marks.denominator.value() == guesses.size
 }
 
-fn Guessability.new(number: Int, exercise: Exercise) -> Guessability {
-  claim if succeeds { result.number == number and result.describes(exercise) }
+fn Guessability.new(number: Int, exercise: Exercise, scores: Distribution) -> Guessability {
+  proved require scores.describes(exercise.guesses())
+  claim result.number == number and result.describes(exercise)
 
-  scores = exercise.scores()
   full_marks = exercise.full_marks()
   proof distribution.chances_count_guesses(scores, exercise.guesses(), full_marks)
   proof distribution.hundredths_add_up_guesses(scores, exercise.guesses())

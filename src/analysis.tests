@@ -1,10 +1,8 @@
+import ./counting
 import ./quiz
 
 // A semicolon ends a line.
-fn analyzed(text: Str) -> Analysis {
-  parsed = quiz.read(text.replace(";", "\n"))
-  analyze(parsed.exercises, parsed.limit.chance)
-}
+fn analyzed(text: Str) -> Analysis { counting.analyze(quiz.read(text.replace(";", "\n"))) }
 
 const three = "matching: Three; - 1 = a; - 2 = b; - 3 = c"
 const four = "matching: Four; - 1 = a; - 2 = b; - 3 = c; - 4 = d"

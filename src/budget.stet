@@ -23,18 +23,20 @@ pub fn Budget.new(line: Int, steps: Int = most_steps) -> Budget {
   Budget { line, steps_left: steps }
 }
 
+// The refusal of the exercise whose heading is on this line.
+pub fn too_large(line: Int) -> Mistake {
+  Mistake {
+    line,
+    message: "this exercise is too large to count. Try splitting it into smaller ones",
+  }
+}
+
 // Refuses the exercise if these steps would take it over the limit.
 pub fn Budget.spend(edit self, steps: Int) {
   claim fails == (steps > old @steps_left)
   claim if succeeds { @steps_left == old @steps_left - steps }
 
-  if steps > @steps_left {
-    fail Mistake {
-      line: @line,
-      message: "this exercise is too large to count. Try splitting it into smaller ones",
-    }
-  }
-
+  if steps > @steps_left { fail too_large(@line) }
   @steps_left -= steps
 }
 

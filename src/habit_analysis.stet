@@ -4,14 +4,11 @@ import ./distribution { AnyGuesses, Distribution, all_describe, all_together }
 import ./exercise { Exercise }
 import ./fraction { Fraction, first_largest }
 import ./habit { Habit, at_random, habits_of }
-import ./habit_scores { scores_by_habit }
-import ./mistake { Mistake }
+import ./habit_scores { UntickedScores, scores_by_habit }
 import ./pass_mark
 import ./points { Points }
 
 part proofs/habit_analysis
-
-const most_habits = 100
 
 pub data Outcome { habit: Habit, scores: Distribution, own_mark: Points? }
 
@@ -86,9 +83,17 @@ pub spec fn is_best_raise(raise: Raise?, exercise: Exercise) -> Bool {
     and best.share.denominator.value() == guesses.size * exercise.perfect_score().units
 }
 
-// It fails if there are too many habits, or else at the first exercise that's too large to count.
-pub fn analyze(exercises: [Exercise], limit: Fraction) -> HabitAnalysis {
-  claim if succeeds { identical(result.plain, analysis.analyze(exercises, limit)) }
+// `unticked` has an item for each exercise.
+pub fn analyze(
+  exercises: [Exercise],
+  unticked: [UntickedScores],
+  limit: Fraction,
+) -> HabitAnalysis {
+  proved require unticked.size == exercises.size
+    and every at, scores in unticked { scores.describes(exercises[at]) }
+  claim if succeeds {
+    identical(result.plain, analysis.analyze(exercises, unticked.map(part => part.random), limit))
+  }
 
   // There's an outcome for each of the quiz's habits, and for no other.
   claim if succeeds {
@@ -150,30 +155,13 @@ pub fn analyze(exercises: [Exercise], limit: Fraction) -> HabitAnalysis {
   }
 
   habits = habits_of(exercises)
-  if habits.size > most_habits {
-    fail Mistake {
-      line: none,
-      message: "this quiz has too many habits to check: {habits.size}, where the most is "
-        + "{most_habits}. Try a narrower `choose` in its longest selections",
-    }
-  }
-
-  plain = analysis.analyze(exercises, limit) catch too_large {
-    // The first has to be named, and an earlier one may be too large only with its habits.
-    for exercise in exercises {
-      if exercise.line == too_large.line { break }
-      habit_scores.check_size(exercise)
-    }
-
-    fail too_large
-  }
-
+  plain = analysis.analyze(exercises, unticked.map(part => part.random), limit)
   var counted = List<Counted>()
   for at, exercise in exercises {
     invariant counted.size == at
       and every done, part in counted { identical(part.exercise, exercises[done]) }
 
-    counted.push(Counted { exercise, by_habit: scores_by_habit(exercise, plain.parts[at].scores) })
+    counted.push(Counted { exercise, by_habit: scores_by_habit(exercise, unticked[at]) })
   }
 
   var outcomes = List<Outcome>()

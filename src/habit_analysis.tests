@@ -1,9 +1,9 @@
+import ./counting
 import ./quiz
 
 // A semicolon ends a line.
 fn analyzed(text: Str) -> HabitAnalysis {
-  parsed = quiz.read(text.replace(";", "\n"))
-  analyze(parsed.exercises, parsed.limit.chance)
+  counting.analyze_with_habits(quiz.read(text.replace(";", "\n")))
 }
 
 fn HabitAnalysis.strongest_name(self) -> Text { "{@outcomes[@strongest].habit}" }
@@ -50,18 +50,4 @@ test "a share that's only matched isn't raised, and one that's raised by a hair 
   right = List.filled_by(19, at => "right{at}").join(" | ")
   expect raisers("selection: Hair; right: {right}; wrong: a; score: 1 if at most 19 mistakes")
     == ["tick 2"]
-}
-
-// It has a habit for each option, besides `random`.
-fn selection_of(options: Int) -> Text {
-  wrong = List.filled_by(options - 1, at => "wrong{at}").join(" | ")
-  "selection: Wide; right: a; wrong: {wrong};"
-}
-
-test "a quiz may have 100 habits, counting `random` and the pairs, and no more" {
-  reused = "matching: Reused; reuse: yes; - 1 = a"
-  expect analyzed(selection_of(99)).outcomes.size == 100
-  expect analyzed(selection_of(100)) fails Mistake { line: none, .. }
-  expect analyzed(selection_of(49) + reused).outcomes.size == 100
-  expect analyzed(selection_of(50) + reused) fails Mistake { line: none, .. }
 }

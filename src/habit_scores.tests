@@ -21,7 +21,7 @@ test "each habit scores what writing out its sheets does" {
   var rng = random.new(each(0..300))
   drawn = draw_exercise(edit rng)
   exercise = only_exercise("{drawn.heading}: Drawn\n{drawn.lines.join("\n")}")
-  scores = scores_by_habit(exercise, exercise.scores())
+  scores = scores_by_habit(exercise, UntickedScores(exercise))
   numbers: List<Size?> = [none, 0, 1, 2, 3, 4, 5, 6, 7, 8]
   for ticks in numbers {
     for one_word in [false, true] {
@@ -34,7 +34,7 @@ test "each habit scores what writing out its sheets does" {
 test "a bank that can be counted may still be too large for `one word`" {
   blanks = List.filled_by(30, at => "- {at} = word{at}").join("\n")
   exercise = only_exercise("\nmatching: Wide\nreuse: yes\n{blanks}")
-  random = exercise.scores(steps: 4000)
-  expect scores_by_habit(exercise, random, steps: 4000) fails Mistake { line: 2, .. }
-  expect scores_by_habit(exercise, random).size == 2
+  expect exercise.scores(steps: 4000) succeeds
+  expect UntickedScores(exercise, steps: 4000) fails Mistake { line: 2, .. }
+  expect scores_by_habit(exercise, UntickedScores(exercise)).size == 2
 }

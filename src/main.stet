@@ -28,9 +28,7 @@ fn main() -> u8 {
     return report_error(2, "{e}")
   }
 
-  written = quiz.read(input, with_habits: options.habits) catch mistake {
-    return report_error(1, "{mistake}")
-  }
+  written = quiz.read(input) catch mistake { return report_error(1, "{mistake}") }
 
   chosen = Quiz { ..written, limit: options.limit else written.limit }
   style: Style = if options.exact { :exact } else { :rounded }

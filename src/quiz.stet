@@ -1,6 +1,5 @@
 // Reads a whole quiz file. README.md describes the format.
 import ./exercise { Exercise }
-import ./habit_scores
 import ./limit { Limit, expected_limit }
 import ./mistake { Mistake }
 import ./outline { Line, Kind, Outline, Section, check_keys, setting }
@@ -12,24 +11,22 @@ import ./run_on
 
 const setting_keys: List<Str> = ["title", "limit"]
 
-pub data Quiz { title: Text?, limit: Limit, exercises: List<Exercise> }
+pub data Quiz {
+  title: Text?,
+  limit: Limit,
+  exercises: List<Exercise>,
+  // The heading's line, if reading stopped at an exercise that's too large to read. Then
+  // `exercises` are those above it. counting.stet refuses the quiz, and may name one of them.
+  unread_from: Int? = none,
+}
 
-// `with_habits` only affects which exercise is named, if one is too large to read.
-pub fn read(bytes: [u8], with_habits: Bool = false) -> Quiz uses nothing {
+pub fn read(bytes: [u8]) -> Quiz uses nothing {
   text = bytes.utf8()
     else fail Mistake { line: none, message: "the quiz has to be saved as UTF-8 text" }
   file = outline.read(text)
-  for at, section in file.sections {
-    reading_cost.check(section) catch too_large {
-      // The first has to be named, and counting may show that an earlier one is too large.
-      earlier = read_strictly(Outline { ..file, sections: file.sections[..at] })
-      for exercise in earlier.exercises {
-        _ = exercise.scores()
-        if with_habits { habit_scores.check_size(exercise) }
-      }
-
-      fail too_large
-    }
+  if file.sections.find_where(reading_cost.is_too_large) is some(at) {
+    above = read_strictly(Outline { ..file, sections: file.sections[..at] })
+    return Quiz { ..above, unread_from: file.sections[at].heading.number }
   }
 
   quiz = read_strictly(file)

@@ -1,15 +1,21 @@
-// Refuses an exercise that's so long that just reading it would go over the limit. Reading makes
+// Finds an exercise that's so long that just reading it would go over the limit. Reading makes
 // tables with a column for each word, so this has to judge by the text, before there are any.
 //
 // These charges decide which quizzes get a report, so they stay put when the reading gets faster.
 import ./budget { Budget, steps_for_clash }
+import ./mistake { Mistake }
 import ./outline { Line, Section }
 
 const steps_for_fit = 4
 const steps_to_copy_line = 32
 
-pub fn check(section: Section) {
+pub fn is_too_large(section: Section) -> Bool {
   var budget = Budget(section.heading.number)
+  charge(section, edit budget) catch Mistake(_) { return true }
+  false
+}
+
+fn charge(section: Section, edit budget: Budget) {
   words = Set.of(section.lines.flat_map(line => mentioned_words(line))).size
   sizes = group_sizes(section.lines, words)
 

@@ -3,6 +3,7 @@ import big { Nat }
 import printf
 import unicode
 import ./analysis { Analysis }
+import ./counting
 import ./distribution { Distribution }
 import ./fraction { Fraction, nat }
 import ./habit { habits_of }
@@ -16,12 +17,12 @@ const longest_bar = 30
 pub type Style = rounded | exact
 
 pub fn write(quiz: Quiz, style: Style) -> Text uses nothing {
-  results = analysis.analyze(quiz.exercises, quiz.limit.chance)
+  results = counting.analyze(quiz)
   random_guessing(quiz, results, style) + mention_habits(quiz)
 }
 
 pub fn write_with_habits(quiz: Quiz, style: Style) -> Text uses nothing {
-  results = habit_analysis.analyze(quiz.exercises, quiz.limit.chance)
+  results = counting.analyze_with_habits(quiz)
   [
     random_guessing(quiz, results.plain, style),
     habit_table(results, style),

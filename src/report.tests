@@ -9,7 +9,7 @@ const market: [u8] = embed "../examples/market.quiz"
 // Whatever the file holds, it's refused with a mistake, or its results make sense.
 fn check_quiz(bytes: [u8]) {
   parsed = quiz.read(bytes) catch Mistake(_) { return }
-  results = analysis.analyze(parsed.exercises, parsed.limit.chance)
+  results = counting.analyze(parsed)
   scores = results.scores.ways.keys()
   step = credit.common_step(parsed.exercises.map(exercise => exercise.credit))
 
@@ -24,7 +24,7 @@ fn check_quiz(bytes: [u8]) {
 
   // Habits leave that report as it is, and never make a lower mark look safe.
   expect write_with_habits(parsed, :exact).starts_with(random_guessing(parsed, results, :exact))
-  habits = habit_analysis.analyze(parsed.exercises, parsed.limit.chance)
+  habits = counting.analyze_with_habits(parsed)
   if habits.safe_mark is some(safe) { expect results.pass_mark is some(mark) and mark <= safe }
   for outcome in habits.outcomes {
     expect outcome.scores.chance_to_reach(0).exact() == "1"
