@@ -1,9 +1,12 @@
-// Splits a quiz file into `key: value` lines, and those into a section for each exercise.
+// Splits a quiz file into `key: value` lines, those into a section for each exercise, and a line's
+// value into its items.
 import unicode
 import ./mistake { Mistake }
 import ./spelling
 
-// A line that starts with a dash is a blank, and has the key "-".
+// A blank is written `- prompt = answers`. Its key is the dash, and its value is the rest.
+pub const blank_key = "-"
+
 pub data Line { number: Int, key: Text, value: Text }
 
 pub table Kind | heading: Str {
@@ -64,8 +67,8 @@ fn Line.check_visible(self) {
 }
 
 pub fn read_line(number: Int, text: Str) -> Line {
-  (key, rest) = if text.starts_with("-") {
-    ("-"[..], text.strip_prefix("-"))
+  (key, rest) = if text.starts_with(blank_key) {
+    (blank_key[..], text.strip_prefix(blank_key))
   } else {
     text.cut(':')
   }
@@ -74,7 +77,7 @@ pub fn read_line(number: Int, text: Str) -> Line {
     else fail Mistake { line: number, message: "expected `name: value` or `- prompt = answer`" }
   line = Line { number, key: key.trim(), value: value.trim() }
   if line.value.is_empty() { fail line.mistake("there's nothing after `{text}`") }
-  if line.key == "-" and line.value.count("=") > 1 {
+  if line.is_blank() and line.list().has('=') {
     fail line.mistake(
       "a blank has just one `=`. Give each blank its own line, "
         + "and separate its answers with bars (`|`)"
@@ -92,9 +95,36 @@ pub fn Line.is_title(self) -> Bool { @key == "title" or @kind() is not none }
 
 pub fn Line.mistake(self, message: Str) -> Mistake { Mistake { line: @number, message } }
 
-// The items of a value such as `el gato | la gata`.
+pub fn Line.is_blank(self) -> Bool { @key == blank_key }
+
+// The end of the value that has its items. That's all of it, except for a blank's prompt and `=`.
+pub fn Line.list(self) -> Str {
+  if @is_blank() { @value.cut('=').1 else "" } else { @value[..] }
+}
+
+// The places in the text where a blank could start, which are the dashes with one `=` after them.
+pub fn blank_starts(text: Str) -> List<Int> {
+  last = text.find_last('=') else return []
+  var starts = List<Int>()
+  for at in reverse 0..last {
+    if text[at] == '=' { break }
+    if text[at] == blank_key[0] { starts.push(at) }
+  }
+
+  starts
+}
+
+pub fn Line.is_cut_at_spaces(self) -> Bool { @key == "sentence" and not @value.has('|') }
+
+// The items of a list such as `el gato | la gata`, including any that are empty.
+pub fn Line.unchecked_items(self) -> List<Text> {
+  if @is_cut_at_spaces() { return @value.words().map(word => copy word) }
+  @list().split('|').map(item => copy item.trim())
+}
+
 pub fn Line.items(self) -> List<Text> {
-  items: List<Text> = @value.split('|').map(item => copy item.trim())
+  if @is_blank() and @list().is_empty() { fail @mistake("expected `- prompt = answer`") }
+  items = @unchecked_items()
   if items.any(item => item.is_empty()) { fail @mistake("there's a `|` with no word beside it") }
   items
 }

@@ -22,6 +22,12 @@ expect read("matching:") fails Mistake { line: 1, message: "there's nothing afte
 expect line("words", "sí, claro | y/o").items() == ["sí, claro", "y/o"]
 expect line("words", "a | | b").items() fails Mistake { .. }
 
+expect line("-", "a | b = c | d").items() == ["c", "d"]
+expect line("sentence", "El gato").items() == ["El", "gato"]
+expect line("words", "a | | b").unchecked_items() == ["a", "", "b"]
+
+expect blank_starts("-a = b - c-d = -e").sorted() == [7, 10]
+
 expect setting([line("limit", "5%")], "title") is none
 
 expect setting([line("limit", "5%"), line("limit", "1%", 2)], "limit") fails Mistake {

@@ -2,11 +2,11 @@
 import ./answer_key { AnswerKey }
 import ./board { Blank, Board }
 import ./exercise { Exercise }
-import ./outline { Line, Section, check_keys, setting }
+import ./outline { Line, Section, blank_key, check_keys, setting }
 import ./score_line
 import ./vocabulary { Vocabulary }
 
-pub const keys: List<Str> = ["-", "only", "not", "words", "group NAME", "reuse", "score"]
+pub const keys: List<Str> = [blank_key, "only", "not", "words", "group NAME", "reuse", "score"]
 
 // A blank's line, with the hints below it. `answers` has no repeats.
 type Prompt { line: Line, answers: List<Text>, hints: List<Line> = [] }
@@ -51,8 +51,8 @@ pub fn read(section: Section) -> Exercise {
 fn read_prompts(section: Section) -> List<Prompt> {
   var prompts = List<Prompt>()
   for line in section.lines {
-    if line.key == "-" {
-      prompts.push(Prompt { line, answers: read_answers(line) })
+    if line.is_blank() {
+      prompts.push(Prompt { line, answers: Set.of(line.items()).keys() })
     } else if line.key is "only" | "not" {
       if prompts.is_empty() {
         fail line.mistake("a hint goes below the blank that it's about")
@@ -67,13 +67,6 @@ fn read_prompts(section: Section) -> List<Prompt> {
   }
 
   prompts
-}
-
-fn read_answers(line: Line) -> List<Text> {
-  (_, after_equals) = line.value.cut('=')
-  listed = (after_equals else "").trim()
-  if listed.is_empty() { fail line.mistake("expected `- prompt = answer`") }
-  Set.of(Line { ..line, value: listed }.items()).keys()
 }
 
 fn read_reuse(lines: [Line]) -> Bool {

@@ -23,7 +23,7 @@ pub const keys: List<Str> = [
 pub fn read(section: Section) -> Exercise {
   check_keys(section.lines, keys)
   sentence = section.required("sentence")
-  pieces = read_pieces(sentence)
+  pieces = sentence.items()
   vocabulary = Vocabulary(pieces, section.lines)
   answers = pieces.map(piece => vocabulary.number(sentence, piece))
 
@@ -48,15 +48,10 @@ pub fn read(section: Section) -> Exercise {
   }
 }
 
-fn read_pieces(sentence: Line) -> List<Text> {
-  if sentence.value.has('|') { return sentence.items() }
-  sentence.value.words().map(word => copy word)
-}
-
 pub fn check_pieces(section: Section) {
   sentence = setting(section.lines, "sentence") else return
-  pieces = read_pieces(sentence)
-  if not sentence.value.has('|') and pieces.first_where(piece => is_wordless(piece)) is some(mark) {
+  pieces = sentence.items()
+  if sentence.is_cut_at_spaces() and pieces.first_where(piece => is_wordless(piece)) is some(mark) {
     fail sentence.mistake(
       "`{mark}` has no letter or digit in it. Separate the pieces with bars (`|`)"
     )

@@ -7,7 +7,7 @@ import ./mistake { Mistake }
 import ./outline { Line, Section }
 
 const steps_for_fit = 4
-const steps_to_copy_line = 32
+const steps_for_marked_space = 32  // For each of the exercise's lines.
 
 pub fn is_too_large(section: Section) -> Bool {
   var budget = Budget(section.heading.number)
@@ -16,21 +16,22 @@ pub fn is_too_large(section: Section) -> Bool {
 }
 
 fn charge(section: Section, edit budget: Budget) {
-  words = Set.of(section.lines.flat_map(line => mentioned_words(line))).size
+  // Nothing has been checked yet, so a setting's value or an empty item counts as a word too.
+  words = Set.of(section.lines.flat_map(line => line.unchecked_items())).size
   sizes = group_sizes(section.lines, words)
 
   // A blank's line is as much work as one for each of its answers.
-  lines = section.lines.sum(line => if line.key == "-" { mentioned_words(line).size } else { 1 })
+  lines = section.lines.sum(line => if line.is_blank() { line.unchecked_items().size } else { 1 })
   var answers = 0
   for line in section.lines {
     // This allows for looking for each word on the line among all the words.
-    mentions = mentioned_words(line).size
+    mentions = line.unchecked_items().size
     lookups = mentions * words / 2
     budget.spend(lookups)
 
     // A blank says whether each word fits, and is compared with the answers before it.
-    if line.key is "-" | "sentence" {
-      blanks = if line.key == "-" { 1 } else { mentions }
+    if line.is_blank() or line.key == "sentence" {
+      blanks = if line.is_blank() { 1 } else { mentions }
       answers += mentions
       budget.spend(blanks * (words + answers) * steps_for_fit)
     }
@@ -40,26 +41,19 @@ fn charge(section: Section, edit budget: Budget) {
       budget.spend((sizes.get(name) else 1) * (lookups + words * steps_for_clash))
     }
 
-    // This is for run_on.stet: a copy of the line for each space, and of all the lines if a second
-    // could start there. Cuts elsewhere are free, so that they never make an exercise too large.
-    budget.spend(line.value.count(" ") * line.value.size / 64)
-    budget.spend(possible_starts(line.value) * lines * steps_to_copy_line)
+    charge_for_spaces(line.value, lines, edit budget)
   }
 }
 
-// This is only for their number, so it takes a setting for a word, and minds no mistakes.
-fn mentioned_words(line: Line) -> List<Text> {
-  if line.key == "sentence" and not line.value.has('|') {
-    return line.value.words().map(word => copy word)
-  }
+// These two charges were set for an earlier search for two lines typed as one, which cut only at
+// spaces. They don't measure the search in run_on.stet, which cuts anywhere and has no charge of
+// its own. They stay because the same quizzes have to be too large.
+fn charge_for_spaces(value: Str, lines: Int, edit budget: Budget) {
+  budget.spend(value.count(" ") * value.size / 64)
 
-  list = if line.key == "-" { line.value.cut('=').1 else "" } else { line.value[..] }
-  list.split('|').map(item => copy item.trim())
-}
-
-// How many of the spaces come before something that looks like a setting, a blank or a comment.
-fn possible_starts(value: Str) -> Int {
-  value[..value.find_last(':') else 0].count(" ") + value.count(" -") + value.count(" #")
+  // A space is marked if there's a colon anywhere after it, or a dash or a `#` straight after it.
+  marked = value[..value.find_last(':') else 0].count(" ") + value.count(" -") + value.count(" #")
+  budget.spend(marked * lines * steps_for_marked_space)
 }
 
 // The most words that each group could have.
@@ -67,7 +61,7 @@ fn group_sizes(lines: [Line], words: Int) -> Map<Text, Int> {
   var sizes = Map<Text, Int>()
   for line in lines {
     name = line.key.strip_prefix("group ") else continue
-    sizes[name] = min(mentioned_words(line).sum(member => sizes.get(member) else 1), words)
+    sizes[name] = min(line.unchecked_items().sum(member => sizes.get(member) else 1), words)
   }
 
   sizes

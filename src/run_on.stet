@@ -2,7 +2,7 @@
 // swallow the next line unnoticed. They may also just look like that, as in `Which is right: a?`.
 // So a line is refused only if it would make a valid exercise or setting when cut in two.
 import ./mistake { Mistake }
-import ./outline { Line, Outline }
+import ./outline { Line, Outline, blank_key }
 
 // `lines` are either the quiz's settings or one exercise with its heading, and `keys` are the ones
 // that are known there.
@@ -22,21 +22,24 @@ pub fn check(lines: [Line], keys: [Str], is_valid: fn(Outline) -> Bool) {
 }
 
 // The places in the value where a comment, a blank, a setting or a heading could start. Trying one
-// means reading the whole exercise again, so this rules out the rest in a single pass.
+// means reading the whole exercise again, so this rules out the rest in linear time.
 fn possible_cuts(line: Line, keys: [Str]) -> List<Int> {
   value = line.value[..]
-  earliest = if line.key == "-" { value.find_or_end('=') + 1 } else { 1 }
+
+  // The first line needs a value, and a blank keeps its prompt and `=`.
+  earliest = max(value.size - line.list().size, 1)
+  var cuts = List<Int>()
+  if keys.has(blank_key) {
+    cuts = outline.blank_starts(value).filter(cut => cut >= earliest)
+  }
 
   // These are about the text after the cut.
-  var first_colon: Int? = none, equals_signs = 0, has_bar = false
-  var cuts = List<Int>()
+  var first_colon: Int? = none, has_bar = false
   for cut in reverse earliest..value.size {
     match value[cut] {
       ':' => first_colon = cut
-      '=' => equals_signs += 1
       '|' => has_bar = true
       '#' => if not line.is_title() and starts_comment(value, cut, has_bar) { cuts.push(cut) }
-      '-' => if equals_signs == 1 and keys.has("-") { cuts.push(cut) }
       'a'..='z' => if first_colon is some(end) and outline.may_come_next(value[cut..end], keys) {
         cuts.push(cut)
       }
