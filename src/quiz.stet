@@ -38,29 +38,41 @@ pub fn read(bytes: [u8]) -> Quiz uses nothing {
 }
 
 fn read_strictly(file: Outline) -> Quiz {
-  run_on.check(file.settings, setting_keys, is_valid)
+  run_on.check(file.settings, setting_keys, is_valid_but_for_bars)
   for section in file.sections {
-    run_on.check([section.heading] + section.lines, known_keys(section.kind), is_valid)
+    keys = reader_for(section.kind).keys
+    run_on.check([section.heading] + section.lines, keys, is_valid_but_for_bars)
   }
 
-  read_outline(file, check_separators)
+  var quiz = read_settings(file.settings)
+  for section in file.sections {
+    reader = reader_for(section.kind)
+    if reader.check_bars is some(check) { check(section) }
+    quiz.exercises.push(reader.read(section))
+  }
+
+  quiz
 }
 
 // Two lines that were typed as one are still two if the first lacks its bars.
-fn is_valid(file: Outline) -> Bool {
-  _ = read_outline(file, _ => {}) catch Mistake(_) { return false }
+fn is_valid_but_for_bars(file: Outline) -> Bool {
+  {
+    _ = read_settings(file.settings)
+    for section in file.sections { _ = reader_for(section.kind).read(section) }
+  } catch Mistake(_) {
+    return false
+  }
+
   true
 }
 
-fn read_outline(file: Outline, check: fn(Section) fails Mistake) -> Quiz {
-  check_keys(file.settings, setting_keys)
+// The result has no exercises yet.
+fn read_settings(settings: [Line]) -> Quiz {
+  check_keys(settings, setting_keys)
   Quiz {
-    title: setting(file.settings, "title").map(line => line.value),
-    limit: read_limit(file.settings),
-    exercises: file.sections.map(section => {
-      check(section)
-      read_exercise(section)
-    }),
+    title: setting(settings, "title").map(line => line.value),
+    limit: read_limit(settings),
+    exercises: [],
   }
 }
 
@@ -69,27 +81,26 @@ fn read_limit(settings: [Line]) -> Limit {
   Limit.read(line.value) else fail line.mistake("the limit {expected_limit}")
 }
 
-// Refuses a list that would be cut into the wrong items for want of bars.
-fn check_separators(section: Section) {
-  match section.kind {
-    :matching | :word_bank => {}
-    :ordering => read_ordering.check_pieces(section)
-    :selection => read_selection.check_commas(section)
-  }
+// How one kind of exercise is read.
+data Reader {
+  keys: [Str],
+  read: fn(Section) -> Exercise fails Mistake,
+  // Refuses a list that would be cut into the wrong items for want of bars.
+  check_bars: (fn(Section) fails Mistake)? = none,
 }
 
-fn known_keys(kind: Kind) -> [Str] {
+fn reader_for(kind: Kind) -> Reader {
   match kind {
-    :matching | :word_bank => read_bank.keys
-    :ordering => read_ordering.keys
-    :selection => read_selection.keys
-  }
-}
-
-fn read_exercise(section: Section) -> Exercise {
-  match section.kind {
-    :matching | :word_bank => read_bank.read(section)
-    :ordering => read_ordering.read(section)
-    :selection => read_selection.read(section)
+    :matching | :word_bank => Reader { keys: read_bank.keys, read: read_bank.read }
+    :ordering => Reader {
+      keys: read_ordering.keys,
+      read: read_ordering.read,
+      check_bars: read_ordering.check_pieces,
+    }
+    :selection => Reader {
+      keys: read_selection.keys,
+      read: read_selection.read,
+      check_bars: read_selection.check_commas,
+    }
   }
 }

@@ -536,7 +536,7 @@ fn makes_sense_as_two(lines: [Text], at: Int) -> Bool {
 
     for kept in [first, first.trim().trim_suffix("|")] {
       text = (lines[..at] + ["{kept}\n{second}"] + lines[at + 1..]).join("\n")
-      if is_valid(outline.read(text) catch Mistake(_) { continue }) { return true }
+      if is_valid_but_for_bars(outline.read(text) catch Mistake(_) { continue }) { return true }
     }
   }
 
