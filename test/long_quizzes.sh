@@ -1,28 +1,12 @@
 #!/bin/sh
 # Runs long quizzes with a great many different scores. Each has to be added up in time. The checksums
 # are of the reports that come from adding up every pair of scores in turn.
-set -eu
-
-failed=0
-
-# It takes the name of the case, a line of the report, its checksum and any options. The quiz is in
-# the file `quiz`.
-expect_report() {
-  name=$1 line=$2 sum=$3
-  shift 3
-  timeout 30 "$PROGRAM" quiz "$@" > out || echo 'it failed or took too long' > out
-  if ! grep -qF -- "$line" out || [ "$(cksum < out)" != "$sum" ]; then
-    echo "$name: expected '$line' and $sum, but got: $(head -c 300 out)"
-    failed=1
-  fi
-}
+. "$(dirname "$0")/helpers.sh"
 
 # $1 selections, each with $2 right options and as many wrong ones, and a penalty of $3.
 selections() {
   for _ in $(seq "$1"); do
-    echo 'selection: Real words'
-    echo "right: $(seq -s ' | ' -f 'r%g' "$2")"
-    echo "wrong: $(seq -s ' | ' -f 'w%g' "$2")"
+    selection "$2" "$2"
     echo "score: 1 per right, $3 off per wrong"
   done
 }
@@ -37,10 +21,14 @@ matchings() {
 }
 
 selections 5 100 0.33 > quiz
-expect_report '5 selections of 200' 'Suggested pass mark: 186.84 of 500' '4196687913 1435230'
+run '5 selections of 200' quiz
+expect_text 'Suggested pass mark: 186.84 of 500'
+expect_checksum '4196687913 1435230'
 
 selections 100 15 0.33 > quiz
-expect_report '100 selections of 30' 'Suggested pass mark: 536.22 of 1500' '2889205135 4554110'
+run '100 selections of 30' quiz
+expect_text 'Suggested pass mark: 536.22 of 1500'
+expect_checksum '2889205135 4554110'
 
 {
   matchings 20 1
@@ -49,16 +37,22 @@ expect_report '100 selections of 30' 'Suggested pass mark: 536.22 of 1500' '2889
   selections 1 110 0.67
   selections 2 120 0.29
 } > quiz
-expect_report 'small exercises, then unlike ones' 'Suggested pass mark: 216.84 of 740' '2378605390 2262911'
+run 'small exercises, then unlike ones' quiz
+expect_text 'Suggested pass mark: 216.84 of 740'
+expect_checksum '2378605390 2262911'
 
 selections 10 49 0.33 > quiz
-expect_report 'with 99 habits' 'Safe pass mark: 328.95 of 490' '1616564819 1410865' --habits
+run 'with 99 habits' quiz --habits
+expect_text 'Safe pass mark: 328.95 of 490'
+expect_checksum '1616564819 1410865'
 
 # These have few scores for their range, so there's no room to keep a count for every step.
 { selections 5 100 0.33; matchings 1 100000; } > quiz
-expect_report 'one exercise worth far more' 'Suggested pass mark: 300167.26 of 1000500' '2798822315 16064958'
+run 'one exercise worth far more' quiz
+expect_text 'Suggested pass mark: 300167.26 of 1000500'
+expect_checksum '2798822315 16064958'
 
 for _ in $(seq 30); do matchings 1 1; matchings 1 999.99; done > quiz
-expect_report 'unlike amounts' 'Suggested pass mark: 39034.62 of 300297' '900175330 2892165'
-
-exit "$failed"
+run 'unlike amounts' quiz
+expect_text 'Suggested pass mark: 39034.62 of 300297'
+expect_checksum '900175330 2892165'

@@ -1,42 +1,26 @@
 #!/bin/sh
-# Tests the output and exit codes of the built program, $PROGRAM. It runs in an empty folder.
-set -eu
-
-# Runs a command, saves what it prints in the files out and err, and checks its exit code.
-expect_exit() {
-  expected_code=$1
-  shift
-  code=0
-  "$@" > out 2> err || code=$?
-  if [ "$code" != "$expected_code" ]; then
-    echo "$*: expected exit code $expected_code, but got $code: $(cat err)"
-    exit 1
-  fi
-}
-
-expect_text() {
-  grep -qF -- "$2" "$1" || { echo "expected '$2' in $1, but got: $(cat "$1")"; exit 1; }
-}
+# Tests the output and exit codes of the built program, on small quizzes.
+. "$(dirname "$0")/helpers.sh"
 
 printf 'matching: Animals\n- dog = perro\n- cat = gato\n- cow = vaca\n' > quiz
-expect_exit 0 "$PROGRAM" quiz
-expect_text out 'No pass mark meets your limit of 5%.'
+run 'a file' quiz
+expect_text 'No pass mark meets your limit of 5%.'
 
-expect_exit 0 "$PROGRAM" --limit '1 in 6' < quiz
-expect_text out 'Suggested pass mark: 2 of 3'
+run 'standard input' --limit '1 in 6' < quiz
+expect_text 'Suggested pass mark: 2 of 3'
 
 # A report that's lost mustn't look like a success.
 if [ -w /dev/full ]; then
-  expect_exit 3 sh -c '"$PROGRAM" quiz > /dev/full'
-  expect_text err 'the output is incomplete'
+  (output=/dev/full; run 'a full disk' quiz)
+  expect_error 3 'the output is incomplete'
 fi
 
 echo 'not: vaca' >> quiz
-expect_exit 1 "$PROGRAM" quiz
-expect_text err 'line 5: this hint rules out'
+run 'a mistake' quiz
+expect_error 1 'line 5: this hint rules out'
 
-expect_exit 2 "$PROGRAM" missing
-expect_text err 'no such file or folder'
+run 'a missing file' missing
+expect_error 2 'no such file or folder'
 
-expect_exit 0 "$PROGRAM" --help
-expect_text out usage
+run 'help' --help
+expect_text usage
