@@ -1,8 +1,7 @@
 import ./counting
-import ./quiz
+import ./typed_quizzes { quiz_of }
 
-// A semicolon ends a line.
-fn analyzed(text: Str) -> Analysis { counting.analyze(quiz.read(text.replace(";", "\n"))) }
+fn analyzed(text: Str) -> Analysis { counting.analyze(quiz_of(text)) }
 
 const three = "matching: Three; - 1 = a; - 2 = b; - 3 = c"
 const four = "matching: Four; - 1 = a; - 2 = b; - 3 = c; - 4 = d"

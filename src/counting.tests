@@ -1,7 +1,5 @@
 // test/ has the exercises that take seconds to refuse.
-
-// A semicolon ends a line.
-fn quiz_of(text: Str) -> Quiz { quiz.read(text.replace(";", "\n")) }
+import ./typed_quizzes { quiz_of }
 
 fn analyzed(text: Str) -> HabitAnalysis { analyze_with_habits(quiz_of(text)) }
 

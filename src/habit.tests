@@ -1,8 +1,7 @@
-import ./quiz
+import ./typed_quizzes { quiz_of }
 
-// A semicolon ends a line.
 fn names(text: Str) -> Text {
-  habits_of(quiz.read(text.replace(";", "\n")).exercises).map(habit => "{habit}").join("; ")
+  habits_of(quiz_of(text).exercises).map(habit => "{habit}").join("; ")
 }
 
 const one_of_three = "selection: Few; right: a; wrong: b | c"

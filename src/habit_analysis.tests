@@ -1,10 +1,7 @@
 import ./counting
-import ./quiz
+import ./typed_quizzes { quiz_of }
 
-// A semicolon ends a line.
-fn analyzed(text: Str) -> HabitAnalysis {
-  counting.analyze_with_habits(quiz.read(text.replace(";", "\n")))
-}
+fn analyzed(text: Str) -> HabitAnalysis { counting.analyze_with_habits(quiz_of(text)) }
 
 fn HabitAnalysis.strongest_name(self) -> Text { "{@outcomes[@strongest].habit}" }
 

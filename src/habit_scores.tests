@@ -2,9 +2,9 @@ import random
 import ./drawn_exercises { draw_exercise }
 import ./fraction { Fraction }
 import ./mistake { Mistake }
-import ./quiz
+import ./typed_quizzes { quiz_of }
 
-fn only_exercise(text: Str) -> Exercise { quiz.read(text).exercises[0] }
+fn only_exercise(text: Str) -> Exercise { quiz_of(text).exercises[0] }
 
 fn chances(scores: Distribution) -> Map<Int, Text> {
   Map.of(scores.ways.entry_list(), entry => (entry.key.units, scores.chance(entry.value).exact()))

@@ -2,19 +2,8 @@ import random
 import unicode
 import ./drawn_exercises { draw_exercise, pick }
 import ./fraction { nat }
-import ./points { Points, show }
-
-// For a quiz of one exercise, each score and how many guesses get it. A semicolon ends a line.
-fn scores(text: Str) -> Text {
-  quiz = read(text.replace(";", "\n"))
-  rows = quiz.exercises[0].scores().ways.entry_list().sorted_by(entry => entry.key)
-  rows.map(row => "{show(row.key)}:{row.value}").join(" ")
-}
-
-fn mistake(text: Str) -> Text {
-  _ = read(text.replace(";", "\n")) catch e { return "{e}" }
-  "no mistake"
-}
+import ./points { Points }
+import ./typed_quizzes { expect_mistake_on, mistake, scores }
 
 test "the quiz's own settings" {
   quiz = read("title: Unit 3\nlimit: 1 in 50\nmatching: A\n- dog = perro")
@@ -473,11 +462,6 @@ fn draw_lines(seed: Int) -> List<Text> {
   }
 
   lines
-}
-
-fn expect_mistake_on(number: Int, lines: [Text]) {
-  text = lines.join("\n")
-  expect (text, mistake(text).cut(':').0) == (text, "line {number}")
 }
 
 test "one more = anywhere in a drawn blank is pointed out" {
