@@ -37,6 +37,19 @@ pub fn draw_quiz(edit rng: Rng) -> DrawnQuiz {
   DrawnQuiz { file: lines.map(line => typed(edit rng, line)).join(""), exercises, sheets, limit }
 }
 
+// The lines of a quiz with its settings and two exercises.
+pub fn draw_lines(seed: Int) -> List<Text> {
+  var rng = random.new(seed), lines: List<Text> = ["title: A", "limit: 1%"]
+  rng.shuffle(edit lines)
+  for _ in 0..2 {
+    drawn = draw_exercise(edit rng)
+    lines.push("{drawn.heading}: Part")
+    lines.extend(drawn.lines)
+  }
+
+  lines
+}
+
 // How many ways there are to get each total, by taking one score from each list.
 fn add_up(parts: [List<Int>]) -> Map<Int, Int> {
   var sheets = Map.of_pairs([(0, 1)])

@@ -1,3 +1,6 @@
+import ./drawn_quizzes { draw_lines }
+import ./typed_quizzes { expect_mistake_on, mistake, scores }
+
 fn line(key: Str, value: Str, number: Int = 1) -> Line { Line { number, key, value } }
 
 test "lines belong to the exercise above them" {
@@ -42,4 +45,41 @@ test "an unknown key is refused" {
   )
   expect check_keys([line("group", "a")], ["group NAME"]) fails Mistake { .. }
   expect check_keys([line("not firs", "a")], ["not first"]) fails Mistake { .. }
+}
+
+test "no blank is lost, however its line ends" {
+  end = each("\r\n", "\r", "\u{b}", "\u{c}", "\u{85}", "\u{2028}", "\u{2029}")
+  expect scores("matching: A; - 1 = el{end}- 2 = la; # A comment{end}- 3 = lo") == "0:2 1:3 3:1"
+  expect mistake("matching: A{end}- 1 = el{end}- 2 =") == "line 3: expected `- prompt = answer`"
+}
+
+test "a control character in an exercise is pointed out" {
+  expect mistake("matching: A; - 1 = el; - 2 = el\u{1a}")
+    == "line 3: this line has the control character U+001A in it. Type it again"
+}
+
+// ---- A blank's one `=`
+
+test "two blanks on one line are pointed out" {
+  expect mistake("matching: A; - 1 = el - 2 = la; - 3 = lo")
+    == "line 2: a blank has just one `=`. Give each blank its own line, "
+      + "and separate its answers with bars (`|`)"
+}
+
+test "one more = anywhere in a drawn blank is pointed out" {
+  lines = draw_lines(each(0..100))
+  for at, line in lines {
+    if not line.starts_with("-") { continue }
+    for (place, _) in unicode.char_indices(line) {
+      var damaged = copy lines
+      damaged[at].insert(if place == 0 { line.size } else { place }, "=")
+      expect_mistake_on(at + 1, damaged)
+    }
+  }
+}
+
+test "other lines may have any number of =" {
+  expect scores("matching: 1 = 1 = 1; words: a | = | b = c = d; - 1 = a; not: =") == "0:1 1:1"
+  expect scores("selection: A; right: 1 + 1 = 2; wrong: 1 = 2 = 3") == "0:2 1:1"
+  expect scores("ordering: A; sentence: a | = | b = c") == "0:2 1:3 3:1"
 }
