@@ -1,4 +1,4 @@
-import ./boards { DrawnBoard, fitting_sheets, count_by_right_answers }
+import ./drawn_boards { DrawnBoard, fitting_sheets, count_by_right_answers }
 
 test "with reuse, the counts match writing out every sheet" (drawn: DrawnBoard) {
   board = drawn.board()

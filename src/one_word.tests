@@ -1,4 +1,4 @@
-import ./boards { DrawnBoard, count_by_right_answers, fitting_sheets }
+import ./drawn_boards { DrawnBoard, count_by_right_answers, fitting_sheets }
 import ./fraction { Fraction, nat }
 
 // The chance of each number of right answers that can happen.

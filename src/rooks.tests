@@ -1,6 +1,6 @@
 import random
 import ./board { Blank }
-import ./boards { DrawnBoard, Word, fitting_sheets, count_by_right_answers }
+import ./drawn_boards { DrawnBoard, Word, fitting_sheets, count_by_right_answers }
 
 // Blank i has the answer i, and each word is in the bank once.
 fn board_of(blanks: Int, words: Int, fits: fn(Int, Int) -> Bool) -> Board {
@@ -58,10 +58,20 @@ fn stays_within_the_bank(board: Board, sheet: [Int]) -> Bool {
   sheet.all(word => sheet.count(other => other == word) <= board.copies[word])
 }
 
+fn has_clash(board: Board, sheet: [Int]) -> Bool {
+  any at in 1..sheet.size { board.clashes.has((sheet[at - 1], sheet[at])) }
+}
+
+// Writes out every sheet that reuses nothing and has no clash.
+fn counts_by_hand(board: Board) -> List<Nat> {
+  sensible = fitting_sheets(board)
+    .filter(sheet => stays_within_the_bank(board, sheet) and not has_clash(board, sheet))
+  count_by_right_answers(board, sensible)
+}
+
 test "the counts match writing out every sheet that reuses nothing" (drawn: DrawnBoard) {
   board = drawn.board()
-  sheets = fitting_sheets(board).filter(sheet => stays_within_the_bank(board, sheet))
-  expect counts(board, most_canceled: each(0, 2, 6)) == count_by_right_answers(board, sheets)
+  expect counts(board, most_canceled: each(0, 2, 6)) == counts_by_hand(board)
 }
 
 test "the counts leave out sheets whose neighbors clash" (
@@ -69,13 +79,7 @@ test "the counts leave out sheets whose neighbors clash" (
   pairs: List<(Word, Word)>,
 ) {
   board = Board { ..drawn.board(), clashes: Set.of(pairs.map(((a, b)) => (Int(a), Int(b)))) }
-  sheets = fitting_sheets(board)
-    .filter(sheet => stays_within_the_bank(board, sheet) and not has_clash(board, sheet))
-  expect counts(board, most_canceled: each(0, 2, 6)) == count_by_right_answers(board, sheets)
-}
-
-fn has_clash(board: Board, sheet: [Int]) -> Bool {
-  any at in 1..sheet.size { board.clashes.has((sheet[at - 1], sheet[at])) }
+  expect counts(board, most_canceled: each(0, 2, 6)) == counts_by_hand(board)
 }
 
 test "there's a count for every number right, even if the answers clash" {
@@ -108,9 +112,7 @@ fn crowded_board(seed: u64) -> Board {
 }
 
 fn check_every_sheet(board: Board) {
-  sheets = fitting_sheets(board)
-    .filter(sheet => stays_within_the_bank(board, sheet) and not has_clash(board, sheet))
-  expected = count_by_right_answers(board, sheets)
+  expected = counts_by_hand(board)
   for most_canceled in 0..8 { expect counts(board, most_canceled) == expected }
 }
 
