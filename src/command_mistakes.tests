@@ -13,6 +13,17 @@ test "a second answer doesn't join the bank" with scenarios {
   expect_mistake(text, "line 2: `el auto` isn't one of this exercise's words")
 }
 
+test "the blank that makes full marks impossible is named" with scenarios {
+  text = """
+    word bank: Sizes
+      words: grande | enorme | roja
+      - El elefante es ___. = grande | enorme
+      - La ballena es ___. = grande | enorme
+      - El mar es ___. = grande
+    """
+  expect_mistake(text, "line 5: `grande` is used up. Add a copy to `words`, or write `reuse: yes`")
+}
+
 test "a hint can't rule out a second answer" with scenarios {
   text = """
     word bank: Adjectives
@@ -33,6 +44,9 @@ test "an answer can't be empty" with scenarios {
   expect_mistake(text, "line 3: there's a `|` with no word beside it")
 }
 
+const second_equals = "a blank has just one `=`. Give each blank its own line, and separate its "
+  + "answers with bars (`|`)"
+
 test "a second = in a blank is pointed out" with scenarios {
   blank = each(
     "El elefante es ___. = grande = enorme",
@@ -45,11 +59,20 @@ test "a second = in a blank is pointed out" with scenarios {
       - La sangre es ___. = roja
       - {blank}
     """
-  expect_mistake(
-    text,
-    "line 4: a blank has just one `=`. Give each blank its own line, and separate its answers "
-      + "with bars (`|`)",
-  )
+  expect_mistake(text, "line 4: {second_equals}")
+}
+
+test "a second = is pointed out before a mistake above it" with scenarios {
+  text = """
+    matching: Pets
+      - cat = gato
+        not: pero
+      - dog = perro
+
+    matching: Farm
+      - cow = vaca = res
+    """
+  expect_mistake(text, "line 7: {second_equals}")
 }
 
 // ---- In a sentence or a list of options

@@ -30,6 +30,33 @@ test "a second answer doubles a blank's chance" with scenarios {
   expect_report("", text, expected)
 }
 
+test "blanks may share answers, if the bank has copies enough" with scenarios {
+  text = """
+    word bank: Sizes
+      words: grande | enorme | enorme | roja
+      - El elefante es ___. = grande | enorme
+      - La ballena es ___. = grande | enorme
+      - El mar es ___. = grande
+    """
+  expected = """
+    Sensible guesses: 12
+    Average score by guessing: 7/4 of 3
+
+    Score  Chance  This or more
+        1     1/3             1  #################
+        2    7/12           2/3  ##############################
+        3    1/12          1/12  ####
+
+    No pass mark meets your limit of 5%.
+    The chance of guessing even 3 of 3 is 1/12.
+
+    Most guessable first  Share   Average  Full marks  Guesses
+    1. Sizes               7/12  7/4 of 3        1/12       12
+
+    """
+  expect_report("--exact", text, expected)
+}
+
 test "answers may have commas and slashes, and go with hints and bands" with scenarios {
   text = """
     limit: 20%
@@ -104,6 +131,69 @@ test "several answers in a bank with reuse" with scenarios {
 }
 
 // ---- Orderings
+
+test "hints about places go with a repeated word" with scenarios {
+  text = """
+    limit: 1 in 4
+
+    ordering: Step by step
+      sentence: Voy paso a paso hoy.
+      only first: Voy
+      not at 2: a
+      not last: a
+    """
+  expected = """
+    Sensible guesses: 6
+    Average score by guessing: 17/6 of 5
+
+    Score  Chance  This or more
+        1     1/6             1  ##########
+        2     1/6           5/6  ##########
+        3     1/2           2/3  ##############################
+        5     1/6           1/6  ##########
+
+    Suggested pass mark: 4 of 5
+    The chance of guessing that or more is 1/6, and your limit is 1 in 4.
+
+    Most guessable first  Share    Average  Full marks  Guesses
+    1. Step by step       17/30  17/6 of 5         1/6        6
+
+    """
+  expect_report("--exact", text, expected)
+}
+
+test "an `after` hint lets its word go last, and a capital is no hint" with scenarios {
+  text = """
+    ordering: The house
+      sentence: la casa es roja
+      only after la: casa
+
+    ordering: No hints
+      sentence: Hoy como pan.
+    """
+  expected = """
+    Sensible guesses: 72
+    Average score by guessing: 23/12 of 7
+
+    Score  Chance  This or more
+        0     1/6             1  ###############
+        1     1/3           5/6  ##############################
+        2   13/72           1/2  ################
+        3     1/6         23/72  ###############
+        4    5/72         11/72  ######
+        5    5/72          1/12  ######
+        7    1/72          1/72  #
+
+    Suggested pass mark: 6 of 7
+    The chance of guessing that or more is 1/72, and your limit is 5%.
+
+    Most guessable first  Share     Average  Full marks  Guesses
+    2. No hints             1/3      1 of 3         1/6        6
+    1. The house          11/48  11/12 of 4        1/12       12
+
+    """
+  expect_report("--exact", text, expected)
+}
 
 test "a sentence of 16 words with many hints isn't too large" with scenarios {
   sentence = """
@@ -199,6 +289,94 @@ test "hints that rule out every wrong option bring the warning, and the same num
   expect_report("--exact", plurals, expected)
 }
 
+// ---- Adding up exercises
+
+test "quarter points add up with an exercise that's worth far more" with scenarios {
+  text = """
+    selection: Fruit
+      right: pera | uva | fresa
+      wrong: mesa | silla | casa | pan
+      score: 1 per right, 0.25 off per wrong
+
+    selection: Animals
+      right: gato | perro | vaca
+      wrong: sal | mar | luz | sol
+      score: 1 per right, 0.25 off per wrong
+
+    ordering: The big one
+      sentence: yo como pan
+      score: 1000 if all right
+    """
+  expected = """
+    Sensible guesses: 96,774
+    Average score by guessing: 168.81 of 1006
+
+      Score  Chance  This or more
+          0   1.67%       100.00%  #######
+       0.25   2.23%        98.33%  #########
+        0.5   4.09%        96.09%  #################
+       0.75   4.46%        92.00%  ##################
+          1   4.28%        87.54%  #################
+       1.25   5.21%        83.26%  #####################
+        1.5   6.70%        78.05%  ###########################
+       1.75   7.44%        71.36%  ##############################
+          2   7.25%        63.92%  #############################
+       2.25   6.45%        56.66%  ##########################
+        2.5   5.70%        50.21%  #######################
+       2.75   5.70%        44.51%  #######################
+          3   5.70%        38.81%  #######################
+       3.25   4.59%        33.10%  ###################
+        3.5   3.04%        28.51%  ############
+       3.75   2.36%        25.48%  ##########
+          4   2.25%        23.12%  #########
+       4.25   1.78%        20.87%  #######
+        4.5   1.01%        19.09%  ####
+       4.75   0.54%        18.08%  ##
+          5   0.39%        17.54%  ##
+       5.25   0.29%        17.15%  #
+        5.5   0.14%        16.86%  #
+       5.75   0.04%        16.71%
+          6   0.01%        16.67%
+       1000   0.33%        16.67%  #
+    1000.25   0.45%        16.33%  ##
+     1000.5   0.82%        15.89%  ###
+    1000.75   0.89%        15.07%  ####
+       1001   0.86%        14.17%  ###
+    1001.25   1.04%        13.32%  ####
+     1001.5   1.34%        12.28%  #####
+    1001.75   1.49%        10.94%  ######
+       1002   1.45%         9.45%  ######
+    1002.25   1.29%         8.00%  #####
+     1002.5   1.14%         6.71%  #####
+    1002.75   1.14%         5.57%  #####
+       1003   1.14%         4.43%  #####
+    1003.25   0.92%         3.29%  ####
+     1003.5   0.61%         2.37%  ##
+    1003.75   0.47%         1.76%  ##
+       1004   0.45%         1.29%  ##
+    1004.25   0.36%         0.84%  #
+     1004.5   0.20%         0.48%  #
+    1004.75   0.11%         0.28%
+       1005   0.08%         0.17%
+    1005.25   0.06%         0.10%
+     1005.5   0.03%         0.04%
+    1005.75   0.01%         0.01%
+       1006  <0.01%        <0.01%
+
+    Suggested pass mark: 1003 of 1006
+    The chance of guessing that or more is 4.43%, and your limit is 5%.
+
+    Most guessable first   Share         Average  Full marks  Guesses
+    1. Fruit              35.70%       1.07 of 3       0.79%      127
+    2. Animals            35.70%       1.07 of 3       0.79%      127
+    3. The big one        16.67%  166.67 of 1000      16.67%        6
+
+    A student with a habit may do better. Check with --habits.
+
+    """
+  expect_report("", text, expected)
+}
+
 // ---- Text that could be misread
 
 test "an apostrophe or an ij is the same however it's typed, but œ isn't oe" with scenarios {
@@ -233,6 +411,41 @@ test "an apostrophe or an ij is the same however it's typed, but œ isn't oe" wi
     Most guessable first  Share    Average  Full marks  Guesses
     1. Short forms          3/8   3/2 of 4        1/12       12
     2. Spellings           7/26  7/13 of 2        1/13       13
+
+    """
+  expect_report("--exact", text, expected)
+}
+
+test "a comment is never cut, and a semicolon separates no options" with scenarios {
+  text = """
+    word bank: Articles
+      words: el | el | la
+      # reuse: yes
+      # check thisreuse: yes
+      - ___ gato = el
+      - ___ casa = la
+
+    selection: Fruit
+      right: pera
+      wrong: mesa; silla; casa
+      choose: 1
+    """
+  expected = """
+    Sensible guesses: 6
+    Average score by guessing: 3/2 of 3
+
+    Score  Chance  This or more
+        0     1/6             1  ###############
+        1     1/3           5/6  ##############################
+        2     1/3           1/2  ##############################
+        3     1/6           1/6  ###############
+
+    No pass mark meets your limit of 5%.
+    The chance of guessing even 3 of 3 is 1/6.
+
+    Most guessable first  Share   Average  Full marks  Guesses
+    2. Fruit                1/2  1/2 of 1         1/2        2
+    1. Articles             1/2    1 of 2         1/3        3
 
     """
   expect_report("--exact", text, expected)

@@ -72,7 +72,7 @@ test "each way to fail" with scenarios {
   with_tool(() => {
     expect run_command("x")
       == CommandResult { exit_code: 2, stderr: "guessing: \"x\": no such file or folder\n" }
-    bad_limit = run_command("quiz --limit 5")
+    bad_limit = run_command("quiz --limit {each("5", "101%")}")
     expect bad_limit.exit_code == 2 and bad_limit.stderr.contains("must be from 0% to 100%")
   })
 }
