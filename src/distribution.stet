@@ -4,7 +4,7 @@ import ./fraction { Fraction, nat }
 import ./packing
 import ./points { Points }
 
-part proofs/distribution, proofs/combining
+part proofs/distribution, proofs/combining, proofs/regrouping
 
 // Packing isn't used if it would leave more room than this for each score that's there.
 const most_steps_per_score = 8

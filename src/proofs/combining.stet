@@ -31,40 +31,6 @@ spec fn Distribution.combines(self, parts: [Distribution]) -> Bool {
   }
 }
 
-proof fn describes_alike(scores: Distribution, guesses: [Points], others: [Points]) {
-  require scores.describes(guesses), score_alike(guesses, others)
-  claim scores.describes(others)
-}
-
-proof fn pair_with_nothing(guesses: [Points]) {
-  claim pair_up([0], guesses) == guesses
-  claim score_alike(guesses, pair_up(guesses, [0]))
-
-  pairs_commute([0], guesses)
-}
-
-proof fn split_anywhere(parts: [List<Points>], at: Int) {
-  require 0 <= at <= parts.size
-  decreases parts.size
-  claim score_alike(
-    all_together(parts),
-    pair_up(all_together(parts[..at]), all_together(parts[at..])),
-  )
-
-  if at == parts.size {
-    pair_with_nothing(all_together(parts))
-  } else {
-    earlier = parts[..parts.size - 1]
-    split_anywhere(earlier, at)
-    pair_with_either(
-      all_together(earlier),
-      all_together(parts[..at]),
-      all_together(earlier[at..]),
-      parts[parts.size - 1],
-    )
-  }
-}
-
 proof fn one_part_is_whole(parts: [Distribution]) {
   require parts.size == 1
   claim parts[0].combines(parts)
@@ -95,6 +61,28 @@ proof fn halves_make_whole(
   }
 }
 
+proof fn sums_describe_pairs(
+  first: Distribution,
+  second: Distribution,
+  both: Distribution,
+  firsts: [Points],
+  seconds: [Points],
+) {
+  require first.describes(firsts), second.describes(seconds)
+  require every sum: AnyScore {
+    both.ways_of(sum.points) == pairs_making(sum.points, first.ways.entry_list(), second)
+  }
+
+  claim both.describes(pair_up(firsts, seconds))
+
+  prove every sum: AnyScore {
+    both.ways_of(sum.points) == pair_up(firsts, seconds).count(got => got == sum.points)
+  } by {
+    count_pairs(firsts, seconds, sum.points)
+    sum_by_score(first, firsts, got => second.ways_of(sum.points - got))
+  }
+}
+
 proof fn add_only_part(first: Distribution, parts: [Distribution], whole: Distribution) {
   require parts.size == 1
   require every sum: AnyScore {
@@ -112,39 +100,6 @@ proof fn add_only_part(first: Distribution, parts: [Distribution], whole: Distri
   }
 
   one_part_is_whole(parts)
-}
-
-proof fn pair_by_halves(firsts: [Points], parts: [List<Points>], half: Int) {
-  require 0 <= half <= parts.size
-  claim score_alike(
-    pair_up(pair_up(firsts, all_together(parts[..half])), all_together(parts[half..])),
-    pair_up(firsts, all_together(parts)),
-  )
-
-  sooner = all_together(parts[..half])
-  later = all_together(parts[half..])
-  split_anywhere(parts, half)
-  pair_with_either(pair_up(firsts, sooner), firsts, sooner, later)
-  pair_with_alike(firsts, all_together(parts), pair_up(sooner, later))
-}
-
-proof fn pair_with_alike(firsts: [Points], seconds: [Points], others: [Points]) {
-  require score_alike(seconds, others)
-  claim score_alike(pair_up(firsts, seconds), pair_up(firsts, others))
-
-  prove every sum: AnyScore {
-    pair_up(firsts, seconds).count(got => got == sum.points)
-      == pair_up(firsts, others).count(got => got == sum.points)
-  } by {
-    count_pairs(firsts, seconds, sum.points)
-    prove every first in firsts {
-      seconds.count(got => got == sum.points - first)
-        == others.count(got => got == sum.points - first)
-    } by {
-      spec rest = AnyScore { points: sum.points - first }
-      prove seconds.count(got => got == rest.points) == others.count(got => got == rest.points)
-    }
-  }
 }
 
 proof fn add_by_halves(
