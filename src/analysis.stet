@@ -1,6 +1,7 @@
 // Works out what guessing would score on a quiz.
+import ./combining { all_together }
 import ./credit { is_step }
-import ./distribution { AnyGuesses, Distribution, all_describe, all_together }
+import ./distribution { Distribution }
 import ./exercise { Exercise }
 import ./fraction { Fraction }
 import ./pass_mark
@@ -106,7 +107,7 @@ pub fn analyze(exercises: [Exercise], random: [Distribution], limit: Fraction) -
     parts.push(Guessability(index + 1, exercise, random[index]))
   }
 
-  scores = distribution.combine(random)
+  scores = combining.combine(random)
   prove scores.describes(guesses)
   full_marks = parts.sum(part => part.full_marks)
   step = credit.common_step(exercises.map(exercise => exercise.credit))

@@ -1,6 +1,7 @@
 // Works out what each habit would score on a quiz, and the pass mark that's safe from them all.
 import ./analysis { Analysis, rarely_reach }
-import ./distribution { AnyGuesses, Distribution, all_describe, all_together }
+import ./combining { all_together }
+import ./distribution { Distribution }
 import ./exercise { Exercise }
 import ./fraction { Fraction, first_largest }
 import ./habit { Habit, at_random, habits_of }
@@ -231,7 +232,7 @@ fn quiz_scores(counted: [Counted], habits: [Habit]) -> List<Distribution> {
 
     unticked = Habit { ..habit, ticks: none }
     if not shared.has(unticked) {
-      shared[unticked] = distribution.combine(others.map(part => part.scores(unticked)))
+      shared[unticked] = combining.combine(others.map(part => part.scores(unticked)))
     }
 
     prove others.map(part => unticked.guesses(part.exercise))
@@ -244,8 +245,8 @@ fn quiz_scores(counted: [Counted], habits: [Habit]) -> List<Distribution> {
     }
 
     parts = [shared[unticked]] + ticked.map(part => part.scores(habit))
-    total = distribution.combine(parts)
-    proof distribution.parts_can_be_regrouped(
+    total = combining.combine(parts)
+    proof combining.parts_can_be_regrouped(
       total,
       counted,
       part => part.exercise.task.has_choice_of_ticks(),

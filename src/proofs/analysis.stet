@@ -1,7 +1,7 @@
 // How the exercises add up to a quiz.
 part of analysis
 
-import ../distribution { pair_up }
+import ../combining { pair_up }
 import ../exercise { guesses_are_in_range }
 
 spec fn are_steps_up_to(guesses: [Points], most: Points, hundredths: Int) -> Bool {

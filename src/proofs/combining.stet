@@ -1,39 +1,41 @@
-// Why a quiz's exercises can be added up in halves, and by packing.
-part of distribution
+// Why a quiz's exercises can be added up in halves, by pairing and by packing.
+part of combining
 
+import ../distribution { chances_count_guesses, sum_by_score, ways_are_guesses }
 import ../packing { AnySteps, all_sums, are_sums, fit }
 import ../sheets { is_histogram }
-
-// ---- In halves
 
 spec data AnyTwo { firsts: List<Points>, seconds: List<Points> }
 spec data AnyMore { firsts: List<Points>, by_part: List<List<Points>> }
 
-spec fn Distribution.adds(self, first: Distribution, second: Distribution) -> Bool {
+// `whole` has the scores for doing both, whichever guesses the two describe.
+spec fn adds(whole: Distribution, first: Distribution, second: Distribution) -> Bool {
   every guesses: AnyTwo {
     if first.describes(guesses.firsts) and second.describes(guesses.seconds) {
-      @describes(pair_up(guesses.firsts, guesses.seconds))
+      whole.describes(pair_up(guesses.firsts, guesses.seconds))
     }
   }
 }
 
-spec fn Distribution.adds_all(self, first: Distribution, parts: [Distribution]) -> Bool {
+spec fn adds_all(whole: Distribution, first: Distribution, parts: [Distribution]) -> Bool {
   every guesses: AnyMore {
     if first.describes(guesses.firsts) and all_describe(parts, guesses.by_part) {
-      @describes(pair_up(guesses.firsts, all_together(guesses.by_part)))
+      whole.describes(pair_up(guesses.firsts, all_together(guesses.by_part)))
     }
   }
 }
 
-spec fn Distribution.combines(self, parts: [Distribution]) -> Bool {
+spec fn combines(whole: Distribution, parts: [Distribution]) -> Bool {
   every guesses: AnyGuesses {
-    if all_describe(parts, guesses.by_part) { @describes(all_together(guesses.by_part)) }
+    if all_describe(parts, guesses.by_part) { whole.describes(all_together(guesses.by_part)) }
   }
 }
+
+// ---- In halves
 
 proof fn one_part_is_whole(parts: [Distribution]) {
   require parts.size == 1
-  claim parts[0].combines(parts)
+  claim combines(parts[0], parts)
 }
 
 proof fn halves_make_whole(
@@ -43,9 +45,9 @@ proof fn halves_make_whole(
   whole: Distribution,
 ) {
   require 0 <= half <= parts.size,
-    first.combines(parts[..half]),
-    whole.adds_all(first, parts[half..])
-  claim whole.combines(parts)
+    combines(first, parts[..half]),
+    adds_all(whole, first, parts[half..])
+  claim combines(whole, parts)
 
   prove every guesses: AnyGuesses {
     if all_describe(parts, guesses.by_part) { whole.describes(all_together(guesses.by_part)) }
@@ -60,6 +62,47 @@ proof fn halves_make_whole(
     )
   }
 }
+
+proof fn add_only_part(first: Distribution, parts: [Distribution], whole: Distribution) {
+  require parts.size == 1, adds(whole, first, parts[0])
+  claim adds_all(whole, first, parts)
+
+  one_part_is_whole(parts)
+}
+
+proof fn add_by_halves(
+  first: Distribution,
+  parts: [Distribution],
+  half: Int,
+  halfway: Distribution,
+  whole: Distribution,
+) {
+  require 0 <= half <= parts.size
+  require adds_all(halfway, first, parts[..half]), adds_all(whole, halfway, parts[half..])
+  claim adds_all(whole, first, parts)
+
+  prove every guesses: AnyMore {
+    if first.describes(guesses.firsts) and all_describe(parts, guesses.by_part) {
+      whole.describes(pair_up(guesses.firsts, all_together(guesses.by_part)))
+    }
+  } by {
+    spec sooner = AnyMore { firsts: guesses.firsts, by_part: guesses.by_part[..half] }
+    spec later = AnyMore {
+      firsts: pair_up(sooner.firsts, all_together(sooner.by_part)),
+      by_part: guesses.by_part[half..],
+    }
+
+    prove halfway.describes(later.firsts)
+    pair_by_halves(guesses.firsts, guesses.by_part, half)
+    describes_alike(
+      whole,
+      pair_up(later.firsts, all_together(later.by_part)),
+      pair_up(guesses.firsts, all_together(guesses.by_part)),
+    )
+  }
+}
+
+// ---- By pairing
 
 proof fn sums_describe_pairs(
   first: Distribution,
@@ -83,54 +126,19 @@ proof fn sums_describe_pairs(
   }
 }
 
-proof fn add_only_part(first: Distribution, parts: [Distribution], whole: Distribution) {
-  require parts.size == 1
+proof fn pairs_add_up(first: Distribution, second: Distribution, both: Distribution) {
   require every sum: AnyScore {
-    whole.ways_of(sum.points) == pairs_making(sum.points, first.ways.entry_list(), parts[0])
+    both.ways_of(sum.points) == pairs_making(sum.points, first.ways.entry_list(), second)
   }
 
-  claim whole.adds_all(first, parts)
+  claim adds(both, first, second)
 
   prove every guesses: AnyTwo {
-    if first.describes(guesses.firsts) and parts[0].describes(guesses.seconds) {
-      whole.describes(pair_up(guesses.firsts, guesses.seconds))
+    if first.describes(guesses.firsts) and second.describes(guesses.seconds) {
+      both.describes(pair_up(guesses.firsts, guesses.seconds))
     }
   } by {
-    sums_describe_pairs(first, parts[0], whole, guesses.firsts, guesses.seconds)
-  }
-
-  one_part_is_whole(parts)
-}
-
-proof fn add_by_halves(
-  first: Distribution,
-  parts: [Distribution],
-  half: Int,
-  halfway: Distribution,
-  whole: Distribution,
-) {
-  require 0 <= half <= parts.size
-  require halfway.adds_all(first, parts[..half]), whole.adds_all(halfway, parts[half..])
-  claim whole.adds_all(first, parts)
-
-  prove every guesses: AnyMore {
-    if first.describes(guesses.firsts) and all_describe(parts, guesses.by_part) {
-      whole.describes(pair_up(guesses.firsts, all_together(guesses.by_part)))
-    }
-  } by {
-    spec sooner = AnyMore { firsts: guesses.firsts, by_part: guesses.by_part[..half] }
-    spec later = AnyMore {
-      firsts: pair_up(sooner.firsts, all_together(sooner.by_part)),
-      by_part: guesses.by_part[half..],
-    }
-
-    prove halfway.describes(later.firsts)
-    pair_by_halves(guesses.firsts, guesses.by_part, half)
-    describes_alike(
-      whole,
-      pair_up(later.firsts, all_together(later.by_part)),
-      pair_up(guesses.firsts, all_together(guesses.by_part)),
-    )
+    sums_describe_pairs(first, second, both, guesses.firsts, guesses.seconds)
   }
 }
 
@@ -146,9 +154,9 @@ spec fn count_by_steps(counts: [Nat], step: Int, score: Points) -> Int {
 }
 
 // These are the ways to score 0 steps, 1 step and so on, and no guess scores anything else.
-spec fn Distribution.has_steps(self, counts: [Nat], step: Int) -> Bool {
+spec fn has_steps(scores: Distribution, counts: [Nat], step: Int) -> Bool {
   every score: AnyScore {
-    @ways_of(score.points) == count_by_steps(counts, step, score.points)
+    scores.ways_of(score.points) == count_by_steps(counts, step, score.points)
   }
 }
 
@@ -169,7 +177,7 @@ proof fn count_in_steps(guesses: [Points], step: Int, score: Points) {
 }
 
 proof fn steps_count_guesses(scores: Distribution, guesses: [Points], counts: [Nat], step: Int) {
-  require step > 0, scores.describes(guesses), scores.has_steps(counts, step)
+  require step > 0, scores.describes(guesses), has_steps(scores, counts, step)
   claim are_whole_steps(guesses, step) and is_histogram(counts, in_steps(guesses, step))
 
   prove every got in guesses {
@@ -189,7 +197,7 @@ proof fn steps_count_guesses(scores: Distribution, guesses: [Points], counts: [N
 
 proof fn steps_describe_guesses(scores: Distribution, guesses: [Points], counts: [Nat], step: Int) {
   require are_whole_steps(guesses, step), is_histogram(counts, in_steps(guesses, step))
-  require scores.has_steps(counts, step)
+  require has_steps(scores, counts, step)
   claim scores.describes(guesses)
 }
 
@@ -218,11 +226,11 @@ proof fn steps_add_up(
   width: Int,
 ) {
   require step > 0, fit(first.total.value(), second.total.value(), width)
-  require first.has_steps(firsts, step),
-    second.has_steps(seconds, step),
-    both.has_steps(counts, step)
+  require has_steps(first, firsts, step),
+    has_steps(second, seconds, step),
+    has_steps(both, counts, step)
   require are_sums(counts, firsts, seconds, width)
-  claim both.adds(first, second)
+  claim adds(both, first, second)
 
   prove every guesses: AnyTwo {
     if first.describes(guesses.firsts) and second.describes(guesses.seconds) {

@@ -3,11 +3,11 @@ part of distribution
 
 import ./sums
 
-spec fn listed_ways(entries: [MapEntry<Points, Nat>], score: Points) -> Int {
+pub spec fn listed_ways(entries: [MapEntry<Points, Nat>], score: Points) -> Int {
   entries.sum(entry => if entry.key == score { entry.value.value() } else { 0 })
 }
 
-proof fn ways_are_listed(scores: Distribution, score: Points) {
+pub proof fn ways_are_listed(scores: Distribution, score: Points) {
   claim listed_ways(scores.ways.entry_list(), score) == scores.ways_of(score)
 }
 
@@ -17,7 +17,7 @@ pub proof fn ways_are_guesses(scores: Distribution, guesses: [Points], score: Po
 }
 
 // A sum over the guesses can be taken a score at a time.
-proof fn sum_by_score(scores: Distribution, guesses: [Points], f: fn(Points) -> Int) {
+pub proof fn sum_by_score(scores: Distribution, guesses: [Points], f: fn(Points) -> Int) {
   require scores.describes(guesses)
   claim scores.ways.entry_list().sum(entry => entry.value.value() * f(entry.key)) == guesses.sum(f)
 

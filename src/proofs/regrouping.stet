@@ -1,5 +1,5 @@
 // Why the parts of a quiz can be added up in any order and in any groups.
-part of distribution
+part of combining
 
 // The two lists have each score equally often.
 spec fn score_alike(some_guesses: [Points], others: [Points]) -> Bool {
