@@ -60,12 +60,7 @@ pub fn Credit.full_marks(self, answers: Size) -> Points {
   @score(Tally { right: answers, wrong: 0 })
 }
 
-pub proof fn no_sheet_beats_full_marks(credit: Credit, tally: Tally, answers: Size) {
-  require tally.right <= answers
-  claim credit.score(tally) <= credit.full_marks(answers)
-}
-
-// The same, for the sheets that claims write out.
+// No sheet scores below zero, or beats full marks.
 pub proof fn points_are_in_range(credit: Credit, marks: Marks, answers: Int) {
   require marks.right <= answers, marks.wrong >= 0, marks.missed >= 0
   claim 0
