@@ -26,6 +26,9 @@ pub data Analysis {
   ranking: List<Guessability>,  // The most guessable exercise is first.
 }
 
+// The score whose chance is reported for a pass mark. If no mark will do, that's full marks.
+pub fn Analysis.mark_or_full_marks(self, mark: Points?) -> Points { mark else @full_marks }
+
 // The total score of each way to hand in one sensible sheet for every exercise.
 pub spec fn quiz_guesses(exercises: [Exercise]) -> List<Points> {
   all_together(exercises.map(exercise => exercise.guesses()))

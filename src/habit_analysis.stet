@@ -184,9 +184,8 @@ pub fn analyze(
     none_is_safe(outcomes, exercises, limit, plain)
   }
 
-  strongest = first_largest(
-    outcomes.map(outcome => outcome.scores.chance_to_reach(safe_mark else plain.full_marks))
-  )
+  to_reach = plain.mark_or_full_marks(safe_mark)
+  strongest = first_largest(outcomes.map(outcome => outcome.scores.chance_to_reach(to_reach)))
   raises = counted.map(part => part.best_raise())
   HabitAnalysis { plain, outcomes, safe_mark, strongest, raises }
 }

@@ -90,13 +90,12 @@ fn bar_length(ways: Nat, likeliest: Nat) -> Int {
 
 fn verdict(results: Analysis, limit: Limit, style: Style) -> Text {
   out_of = show(results.full_marks)
-  mark = results.pass_mark else {
-    chance = style.chance(results.scores.chance_to_reach(results.full_marks))
-    return "No pass mark meets your limit of {limit}.\n"
+  to_reach = results.mark_or_full_marks(results.pass_mark)
+  chance = style.chance(results.scores.chance_to_reach(to_reach))
+  mark = results.pass_mark
+    else return "No pass mark meets your limit of {limit}.\n"
       + "The chance of guessing even {out_of} of {out_of} is {chance}.\n"
-  }
 
-  chance = style.chance(results.scores.chance_to_reach(mark))
   "Suggested pass mark: {show(mark)} of {out_of}\n"
     + "The chance of guessing that or more is {chance}, and your limit is {limit}.\n"
 }
@@ -137,7 +136,7 @@ fn mention_habits(quiz: Quiz) -> Text {
 }
 
 fn habit_table(results: HabitAnalysis, style: Style) -> Text {
-  mark = results.plain.pass_mark else results.plain.full_marks
+  mark = results.plain.mark_or_full_marks(results.plain.pass_mark)
   var rows: List<List<Text>> = [["Habit", "Average", "Reaches {show(mark)}", "Own mark"]]
   for outcome in results.outcomes {
     rows.push([
@@ -154,7 +153,7 @@ fn habit_table(results: HabitAnalysis, style: Style) -> Text {
 fn safe_verdict(results: HabitAnalysis, limit: Limit, style: Style) -> Text {
   out_of = show(results.plain.full_marks)
   strongest = results.outcomes[results.strongest]
-  chance = strongest.scores.chance_to_reach(results.safe_mark else results.plain.full_marks)
+  chance = strongest.scores.chance_to_reach(results.plain.mark_or_full_marks(results.safe_mark))
   best = "{style.chance(chance)} ({strongest.habit})"
   mark = results.safe_mark
     else return "No pass mark is safe at your limit of {limit}.\n"
