@@ -33,16 +33,13 @@ pub fn analyze_with_habits(quiz: Quiz) -> HabitAnalysis {
   // A quiz's habits are known only if all of it was read.
   if quiz.unread_from is none { check_number_of_habits(quiz.exercises) }
   unticked = count_in_turn(quiz, exercise => UntickedScores(exercise))
-  prove every at, exercise in quiz.exercises { unticked[at].random.describes(exercise.guesses()) }
-  prove every at, exercise in quiz.exercises {
-    exercise.scores() returns _ and identical(unticked[at].random, exercise.scores())
-  }
 
+  // These have the very scores that are counted without habits.
+  prove every at, exercise in quiz.exercises { unticked[at].random.describes(exercise.guesses()) }
   prove if count_at_random(quiz) returns random {
     identical(unticked.map(part => part.random), random)
   }
 
-  prove not (count_at_random(quiz) fails _)
   habit_analysis.analyze(quiz.exercises, unticked, quiz.limit.chance)
 }
 

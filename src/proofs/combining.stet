@@ -33,11 +33,6 @@ spec fn combines(whole: Distribution, parts: [Distribution]) -> Bool {
 
 // ---- In halves
 
-proof fn one_part_is_whole(parts: [Distribution]) {
-  require parts.size == 1
-  claim combines(parts[0], parts)
-}
-
 proof fn halves_make_whole(
   parts: [Distribution],
   half: Int,
@@ -66,8 +61,6 @@ proof fn halves_make_whole(
 proof fn add_only_part(first: Distribution, parts: [Distribution], whole: Distribution) {
   require parts.size == 1, adds(whole, first, parts[0])
   claim adds_all(whole, first, parts)
-
-  one_part_is_whole(parts)
 }
 
 proof fn add_by_halves(

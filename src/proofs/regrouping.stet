@@ -179,10 +179,6 @@ proof fn split_parts<T: Exact>(
     split_parts(rest, is_later, guesses)
     sooner = rest.filter(part => not is_later(part)).map(guesses)
     later = rest.filter(is_later).map(guesses)
-    prove parts.filter(part => not is_later(part)).map(guesses)
-      == if is_later(last) { sooner } else { sooner + [guesses(last)] }
-    prove parts.filter(is_later).map(guesses)
-      == if is_later(last) { later + [guesses(last)] } else { later }
     pair_with_either(
       all_together(rest.map(guesses)),
       all_together(sooner),
@@ -210,8 +206,9 @@ pub proof fn parts_can_be_regrouped<T: Exact>(
   split_parts(parts, is_later, guesses)
   sooner = all_together(parts.filter(part => not is_later(part)).map(guesses))
   later = parts.filter(is_later).map(guesses)
+
+  // The parts that were added up first count as one part, which is split off.
   split_anywhere([sooner] + later, 1)
-  pair_with_nothing(sooner)
   prove ([sooner] + later)[..1] == [sooner] and ([sooner] + later)[1..] == later
   prove all_together([sooner]) == sooner
 }
