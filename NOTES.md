@@ -12,7 +12,7 @@
    the safe pass mark is the lowest that no habit reaches more often. If there's no such mark, I'm told
    so, and only then.
 7. A mistake in my quiz file is pointed out with its line, and never turned into a wrong number.
-   README.md lists the slips that can't be told from what I meant.
+   README.md lists the lines typed as one that can't be told from what I meant.
 8. The same quiz is counted, or refused, every time and on every computer.
 9. The numbers for random guessing are the same with `--habits` as without it, and only with it is a
    quiz ever refused for its habits.
@@ -25,7 +25,6 @@
 - Any numeral counts as a digit in a sentence's piece, so `〇`, `Ⅻ` and `½` need no bars. An emoji does.
 - A blank's answers are what follows its `=`, so a bar before that is part of the prompt. An answer
   that's listed twice counts once, and a group's name isn't an answer.
-- A capital or a full stop is a hint only if the tutor writes that hint.
 
 ### Mistakes
 - These are mistakes too: an unknown key, a setting given twice, an option listed twice in a selection,
@@ -44,8 +43,6 @@
   4. The first exercise that's too large, whether to read, to count, or to count with a habit.
 
 ### Guesses and marks
-- Each distinct answer sheet is equally likely. So a bank of `el | el | la` gives one blank two
-  guesses, and not three.
 - A guesser leaves no blank empty, even when wrong answers cost points.
 - A sentence has one right order.
 - A student passes with the pass mark or more, and a chance that equals the limit meets it. The pass

@@ -1,3 +1,4 @@
+import ./quiz
 import ./typed_quizzes { mistake, scores }
 
 const fruit = "selection: Fruit; right: pera | uva; wrong: mesa | silla | gato"
@@ -42,6 +43,11 @@ test "an option may have a comma once either list has a bar" {
   expect scores("{start}; right: Sí, claro |; wrong: No, gracias") == "0:1 1:1"
   expect scores("{start}; right: Sí, claro; wrong: No, gracias｜") == "0:1 1:1"
   expect scores("{start}; right: Sí, claro; wrong: Nunca | No, gracias") == "0:2 1:1"
+}
+
+test "a semicolon, a tab or an Arabic comma separates no options, and isn't a mistake" {
+  text = "selection: A\nright: a\nwrong: b{each(";", "\t", "،")} c\nchoose: 1"
+  expect quiz.read(text).exercises[0].task is :selection(Selection { wrong: 1, .. })
 }
 
 test "only a list of options may end with a bar, and only with one" {

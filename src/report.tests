@@ -4,6 +4,8 @@ import ./credit
 import ./drawn_quizzes { draw_quiz, without_padding }
 import ./mistake { Mistake }
 
+const readme: [u8] = embed "../README.md"
+const colors: [u8] = embed "../examples/colors.quiz"
 const market: [u8] = embed "../examples/market.quiz"
 
 // Whatever the file holds, it's refused with a mistake, or its results make sense.
@@ -30,6 +32,12 @@ fn check_quiz(bytes: [u8]) {
     expect outcome.scores.chance_to_reach(0).exact() == "1"
     expect outcome.scores.ways.all((score, _) => results.scores.ways.has(score))
   }
+}
+
+test "the README's first example prints what it shows" {
+  shown = (readme.utf8() else panic("it's text")).replace("\n    ", "\n")
+  expect shown.contains(colors.utf8() else panic("it's text"))
+  expect shown.contains(write(quiz.read(colors), :rounded))
 }
 
 test "the example quiz" {

@@ -15,6 +15,9 @@ expect_text 'Average score by guessing: 1/2 of 1'
 same_answers 30 15 15 | run '15 for 15' --habits --exact
 expect_text 'Average score by guessing: 15/2 of 15'
 
+same_answers 30 6 30 | run 'six that accept all of 30' --exact
+expect_text 'Sensible guesses: 427,518,000'
+
 # Half of the words get every blank right, and the other half none.
 { same_answers 1000 1000 500; echo 'reuse: yes'; } | run '1,000 with reuse' --habits --exact
 expect_text 'The best chance of even 1000 of 1000 is 1/2 (one word).'

@@ -2,6 +2,15 @@
 # Runs exercises whose blanks have too many answers to count. Each has to be refused in time.
 . "$(dirname "$0")/helpers.sh"
 
+same_answers 30 8 30 | run_within 60 'eight that accept all of 30'
+expect_refusal 1
+
+{
+  same_answers 30 15 15
+  for _ in $(seq 15); do echo "- prompt = $(seq -s ' | ' -f 'w%.0f' 16 30)"; done
+} | run_within 60 'two sets of 15'
+expect_refusal 1
+
 same_answers 300 300 300 | run_within 60 '300 for 300'
 expect_refusal 1
 
